@@ -1,0 +1,59 @@
+fn call(label: Str) -> CallNumber { CallNumber.read(label) else panic("that's a call number") }
+
+fn is_in_order(labels: [Str]) -> Bool {
+  for at, earlier in labels {
+    for later in labels[at + 1..] {
+      if not call(earlier).is_before(call(later)) { return false }
+      if call(later).is_before(call(earlier)) { return false }
+    }
+  }
+
+  true
+}
+
+test "digits after the point sort as a fraction, so a longer number can come first" {
+  expect is_in_order(["641 ZED", "641.05 A", "641.5 ZED", "641.5945 A", "641.6 A", "642"])
+  expect is_in_order(["641.59999999999999999999999999", "641.6"])
+}
+
+test "each collection stands together" {
+  expect is_in_order(["999 Z", "FIC ADAMS", "FIC ZOLA", "J 001", "J 999", "J FIC DAHL", "REF 031"])
+}
+
+test "an author's mark sorts as a fraction, and a volume or a year as a whole number" {
+  expect is_in_order(["813 S5", "813 S54", "813 S6", "813 SMI", "813 SMITH"])
+  expect is_in_order(["031 WOR", "031 WOR v.2", "031 WOR v.10", "031 WOR v. 100"])
+  expect is_in_order(["914 LON 999", "914 LON 2019"])
+}
+
+test "case, accents, spacing and spare zeros don't move a book" {
+  label = each("j641.5 émi", " J  641.50  EMI ", "J 641'.5EMI", "J/641./5 .EMI", "J 0641.5 E'MI")
+  expect call(label).parts == call("J 641.5 EMI").parts
+  expect call("5.133").parts == call("005.133").parts
+}
+
+expect call(" j641.50 Ros v.2 ").words() == ["J", "641.50", "ROS", "V", "2"]
+expect call(" j641.50 Ros ").label == "j641.50 Ros"
+expect CallNumber.read(each("", "  ", "...", "99999999999999999999")) is none
+
+type Digit = Int where 0 <= it <= 9
+
+fn billionths(fraction: [Digit]) -> Int {
+  var total = 0
+  for place, digit in fraction { total += digit * 10.pow(8 - place) }
+  total
+}
+
+test "written fractions sort as their values do" (first: List<Digit>, second: List<Digit>) {
+  (a, b) = (first.first_items(9), second.first_items(9))
+  a_call = call("J 641.{a.map(digit => "{digit}").join("")} ROS")
+  b_call = call("J 641.{b.map(digit => "{digit}").join("")} ROS")
+  expect a_call.is_before(b_call) == (billionths(a) < billionths(b))
+}
+
+test "any text is refused, or has a word for each part" (label: Text) {
+  if CallNumber.read(label) is some(found) {
+    expect found.words().size == found.parts.size
+    expect call(found.words().join(" ")).parts == found.parts
+  }
+}
