@@ -35,6 +35,20 @@ pub fn CallNumber.read(label: Str) -> CallNumber? {
 
 pub fn CallNumber.is_before(self, other: CallNumber) -> Bool { @parts < other.parts }
 
+// Whether this is `start`, perhaps with more written after it. 599.75 WOL begins with 599, and
+// FIC DICKENS with FIC D.
+pub fn CallNumber.begins_with(self, start: CallNumber) -> Bool {
+  last = start.parts.size - 1
+  @parts.size > last
+    and @parts[..last] == start.parts[..last]
+    and @parts[last].begins_with(start.parts[last])
+}
+
+fn Part.begins_with(self, start: Part) -> Bool {
+  if not start.is_number() { return @letters.starts_with(start.letters) }
+  @is_number() and @whole == start.whole and @fraction.starts_with(start.fraction)
+}
+
 // How each of the parts is spelled, in capitals.
 pub fn CallNumber.words(self) -> List<Text> { split_words(@label) }
 
@@ -121,4 +135,10 @@ proof fn is_below_one(fraction: [u8], places: Int) {
   claim 0 <= worth(fraction, places) < power_of_ten(places)
 
   if places > 0 and fraction.size > 0 { is_below_one(fraction[1..], places - 1) }
+}
+
+// Shelf order never goes in a circle, so call numbers can be sorted and searched by it.
+pub proof fn order_is_consistent(a: CallNumber, b: CallNumber, c: CallNumber) {
+  claim not (a.is_before(b) and b.is_before(a))
+  claim if a.is_before(c) { a.is_before(b) or b.is_before(c) }
 }

@@ -1,4 +1,4 @@
-fn call(label: Str) -> CallNumber { CallNumber.read(label) else panic("that's a call number") }
+import ./helpers { call }
 
 fn is_in_order(labels: [Str]) -> Bool {
   for at, earlier in labels {

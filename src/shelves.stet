@@ -1,0 +1,53 @@
+// The shelves, and which one a call number belongs on.
+import ./call_number { CallNumber }
+
+// `line` is where the shelf is in its file.
+pub data Shelf { name: Text, first: CallNumber, last: CallNumber, line: Size }
+
+// A range takes in all that begins with its last call number, so 500 to 599 has 599.75.
+pub fn Shelf.covers(self, call: CallNumber) -> Bool {
+  not call.is_before(@first) and (not @last.is_before(call) or call.begins_with(@last))
+}
+
+pub type Conflict = backward(Shelf) | overlap(Shelf, Shelf) | same_name(Shelf, Shelf)
+
+pub type Shelves { pub readonly all: List<Shelf> }
+  // They're in call number order.
+  claim every i in 0..@all.size {
+    every j in i + 1..@all.size { not @all[j].first.is_before(@all[i].first) }
+  }
+
+pub fn Shelves.new(take all: List<Shelf>) -> Shelves {
+  var named = Map<Text, Shelf>()
+  for shelf in all {
+    if not shelf.covers(shelf.first) { fail Conflict.backward(shelf) }
+    if named.get(shelf.name) is some(earlier) { fail Conflict.same_name(earlier, shelf) }
+    named[shelf.name] = shelf
+  }
+
+  prove is_strict_weak_order(all, (a, b) => a.first.is_before(b.first))
+  all.sort_with((a, b) => a.first.is_before(b.first))
+  for at in 1..all.size {
+    if overlaps(all[at - 1], all[at]) { fail Conflict.overlap(all[at - 1], all[at]) }
+  }
+
+  Shelves { all }
+}
+
+// A shelf may start at the call number where the one before it ends, as signs often say.
+fn overlaps(shelf: Shelf, next: Shelf) -> Bool {
+  next.first.is_before(shelf.last) or next.first.parts == shelf.first.parts
+}
+
+// Returns the position of the last shelf that starts at or before `call`, if that one covers it.
+pub fn Shelves.find(self, call: CallNumber) -> Size? {
+  claim if result is some(at) { at < @all.size and @all[at].covers(call) }
+  claim every at in 0..@all.size {
+    if @all[at].covers(call) and (at + 1 == @all.size or call.is_before(@all[at + 1].first)) {
+      result == at
+    }
+  }
+
+  started = @all.partition_point(shelf => not call.is_before(shelf.first))
+  if started > 0 and @all[started - 1].covers(call) { started - 1 } else { none }
+}

@@ -1,0 +1,40 @@
+import ./helpers { call, shelves_of }
+
+fn shelf_for(label: Str, ranges: [Str]) -> Text {
+  shelves = shelves_of(ranges)
+  if shelves.find(call(label)) is some(at) { shelves.all[at].name } else { "none" }
+}
+
+test "a shelf is found by fractions, whatever order the shelves were given in" {
+  ranges = ["641.6-699", "J 000-J 999", "600-641.59"]
+  expect shelf_for("641.5945 ROS", ranges) == "600-641.59"
+  expect shelf_for("641.6", ranges) == "641.6-699"
+  expect shelf_for("J 641.6", ranges) == "J 000-J 999"
+}
+
+test "a range takes in all that begins with its end" {
+  expect shelf_for(each("599", "599 A", "599.99 ZED"), ["500-599"]) == "500-599"
+  expect shelf_for("FIC DICKENS", ["FIC A-FIC D"]) == "FIC A-FIC D"
+  expect shelf_for("FIC SZABO", ["FIC SMI-FIC S"]) == "FIC SMI-FIC S"
+  expect shelf_for("031 WOR v.10", ["031-031 WOR v.1"]) == "none"
+  expect shelf_for("641.55 A", ["600-641.5 ROS"]) == "none"
+}
+
+test "a call number outside every range has no shelf" {
+  expect shelf_for(each("099.9", "200", "400", "J 150"), ["100-199", "300-399"]) == "none"
+  expect shelf_for("100", []) == "none"
+}
+
+test "where two ranges meet, the later shelf takes over" {
+  expect shelf_for("641.4", ["600-641.5", "641.5-699"]) == "600-641.5"
+  expect shelf_for("641.5", ["600-641.5", "641.5-699"]) == "641.5-699"
+  expect shelf_for("641.5 ABE", ["600-641.5", "641.5 M-699"]) == "600-641.5"
+}
+
+test "ranges that can't be right are refused" {
+  expect shelves_of(["641.6-641.59"]) fails :backward(_)
+  expect shelves_of(["600-650", "640-699"]) fails :overlap(_, _)
+  expect shelves_of(["610-620", "600-699"]) fails :overlap(_, _)
+  expect shelves_of(["600-600", "600-699"]) fails :overlap(_, _)
+  expect shelves_of(["600-699", "600-699"]) fails :same_name(_, _)
+}
