@@ -1,0 +1,100 @@
+// Reads the librarian's two CSV files: the holdings, and the range of each shelf.
+import csv
+import ./call_number { CallNumber }
+import ./library { Book, Status }
+import ./shelves { Conflict, Shelf, Shelves }
+
+pub data Mistake { line: Size, message: Text }
+
+pub fn read_holdings(text: Str) -> List<Book> {
+  var books = List<Book>()
+  each_row(text, ["call number", "title", "author", "status"], row => books.push(Book {
+    call: call_number_in(row, "call number"),
+    title: filled_cell(row, "title"),
+    author: cell(row, "author"),
+    status: status_in(row),
+  }))
+
+  books
+}
+
+pub fn read_shelves(text: Str) -> Shelves {
+  var all = List<Shelf>()
+  each_row(text, ["shelf", "first", "last"], row => all.push(Shelf {
+    name: filled_cell(row, "shelf"),
+    first: call_number_in(row, "first"),
+    last: call_number_in(row, "last"),
+    line: row.line,
+  }))
+
+  Shelves.new(all) catch conflict { fail describe(conflict) }
+}
+
+// Passes on each row that isn't blank, once the header is known to have these columns.
+fn each_row(text: Str, columns: [Str], handle: fn(csv.Reader) fails Mistake) {
+  {
+    var reader = csv.named_reader(text, csv.guess_separator(text))
+    reader.rename_columns(plain_words)
+    if columns.first_where(column => not reader.names.has(column)) is some(missing) {
+      fail Mistake { line: 1, message: "the header has no \"{missing}\" column" }
+    }
+
+    while reader.next() {
+      if not reader.row.all(each_cell => each_cell.is_blank()) { handle(reader) }
+    }
+  } catch csv.ParseError(problem) {
+    fail Mistake { line: problem.line, message: "{problem.kind.message()}" }
+  }
+}
+
+// Makes "Call_Number" and " call  number" the same.
+fn plain_words(text: Str) -> Text { single_spaced(text.lower_ascii().replace("_", " ")) }
+
+fn single_spaced(text: Str) -> Text { text.words().list().join(" ") }
+
+fn cell(row: csv.Reader, column: Str) -> Text {
+  single_spaced(row.get(column) else panic("the header was checked"))
+}
+
+fn filled_cell(row: csv.Reader, column: Str) -> Text {
+  text = cell(row, column)
+  if text.is_empty() {
+    fail Mistake { line: row.line, message: "\"{column}\" is blank" }
+  }
+
+  text
+}
+
+fn call_number_in(row: csv.Reader, column: Str) -> CallNumber {
+  label = filled_cell(row, column)
+  CallNumber.read(label)
+    else fail Mistake { line: row.line, message: "\"{label}\" isn't a call number" }
+}
+
+// An unknown status is refused, since a guess could make a landmark of a book that's on loan.
+fn status_in(row: csv.Reader) -> Status {
+  word = filled_cell(row, "status")
+  status_named(plain_words(word)) else fail Mistake {
+    line: row.line,
+    message: "\"{word}\" isn't a status: write \"in\", \"on loan\" or \"away\"",
+  }
+}
+
+table status_named(name: Str) -> Status? {
+  "in" or "available" or "checked in" or "on shelf" => :checked_in
+  "on loan" or "out" or "checked out" or "overdue" => :on_loan
+  "away" or "missing" or "lost" or "in transit" or "on hold" or "repair" => :away
+  else => none
+}
+
+fn describe(conflict: Conflict) -> Mistake {
+  (line, message) = match conflict {
+    :backward(shelf) => (shelf.line, "shelf {shelf.name} ends before it starts")
+    :overlap(earlier, later) =>
+      (later.line, "shelf {later.name} overlaps shelf {earlier.name}, on line {earlier.line}")
+    :same_name(earlier, later) =>
+      (later.line, "there's already a shelf {later.name}, on line {earlier.line}")
+  }
+
+  Mistake { line, message }
+}

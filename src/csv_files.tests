@@ -1,0 +1,51 @@
+import ./helpers { call }
+
+const header = "call number,title,author,status\n"
+
+fn holdings_mistake(text: Str) -> Text {
+  _ = read_holdings(text) catch mistake { return "{mistake.line}: {mistake.message}" }
+  "none"
+}
+
+fn shelves_mistake(rows: Str) -> Text {
+  _ = read_shelves("shelf,first,last\n{rows}") catch e { return "{e.line}: {e.message}" }
+  "none"
+}
+
+test "columns are found by name in a spreadsheet's export" {
+  text = "\u{feff}Title;Barcode;STATUS; Call_Number ;Author\r\n"
+    + "\"Salt, Fat,\nAcid\";17;Checked Out;641.5 NOS;\r\n;;;;\r\n"
+  expect read_holdings(text)
+    == [Book { call: call("641.5 NOS"), title: "Salt, Fat, Acid", author: "", status: :on_loan }]
+}
+
+test "each status is read" {
+  books = read_holdings("{header}1,A,,in\n2,B,,On Loan\n3,C,,in transit\n4,D,,available")
+  expect books.map(book => book.status) == [:checked_in, :on_loan, :away, :checked_in]
+}
+
+test "a mistake in the holdings is reported with its line" {
+  expect holdings_mistake("") == `1: the header has no "call number" column`
+  expect holdings_mistake("call number,title,author\n") == `1: the header has no "status" column`
+  expect holdings_mistake("{header}641,A,,in\n\n??,B,,in") == `4: "??" isn't a call number`
+  expect holdings_mistake("{header}641, ,,in") == `2: "title" is blank`
+  expect holdings_mistake("{header}641,A,,") == `2: "status" is blank`
+  expect holdings_mistake("{header}641,A,,maybe")
+    == `2: "maybe" isn't a status: write "in", "on loan" or "away"`
+  expect holdings_mistake("{header}641,A,,in\n641,Salt, Fat,Nosrat,in").starts_with("3: ")
+}
+
+test "a mistake in the shelves is reported with its line" {
+  expect shelves_mistake("A,600,699\nB,700,799") == "none"
+  expect shelves_mistake("A,600,699\nB,700,") == `3: "last" is blank`
+  expect shelves_mistake("A,641.6,641.59") == "2: shelf A ends before it starts"
+  expect shelves_mistake("B,650,799\nA,600,699") == "2: shelf B overlaps shelf A, on line 3"
+  expect shelves_mistake("A,600,699\nA,700,799") == "3: there's already a shelf A, on line 2"
+}
+
+test "any cells are read or refused, and never dropped" (rows: List<(Text, Text, Text)>) {
+  var out = csv.Writer.for_programs(',')
+  for (label, title, author) in rows { out.write_row([label, title, author, "in"]) }
+  books = read_holdings(header + out.take_text()) catch _ { return }
+  expect books.size == rows.size
+}

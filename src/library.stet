@@ -1,0 +1,34 @@
+// The holdings in call number order, and the shelf that each belongs on.
+import ./call_number { CallNumber }
+import ./shelves { Shelves }
+
+// `away` is for a book that isn't lent but isn't on its shelf either, such as one in transit.
+pub table Status | label: Str {
+  checked_in     | "in"
+  on_loan        | "on loan"
+  away           | "away"
+}
+
+// One copy of a book.
+pub data Book { call: CallNumber, title: Text, author: Text, status: Status }
+
+// A book's position in `Library.books`.
+pub type BookId = Size
+
+pub type Library { pub readonly books: List<Book>, pub readonly shelves: Shelves }
+  // The books are in call number order.
+  claim every i in 0..@books.size {
+    every j in i + 1..@books.size { not @books[j].call.is_before(@books[i].call) }
+  }
+
+pub fn Library.new(take books: List<Book>, take shelves: Shelves) -> Library {
+  // No book is lost or repeated.
+  claim is_permutation(result.books, old books)
+
+  prove is_strict_weak_order(books, (a, b) => a.call.is_before(b.call))
+  books.sort_with((a, b) => a.call.is_before(b.call))
+  Library { books, shelves }
+}
+
+// The shelf that a book belongs on, or none if no range covers it.
+pub fn Library.home(self, id: BookId) -> Size? { @shelves.find(@books[id].call) }
