@@ -1,5 +1,7 @@
 // Short ways to write the values that tests need.
 import ./call_number { CallNumber }
+import ./csv_files
+import ./library { Book, Library }
 import ./shelves { Shelf, Shelves }
 
 pub fn call(label: Str) -> CallNumber { CallNumber.read(label) else panic("that's a call number") }
@@ -13,4 +15,23 @@ pub fn shelves_of(ranges: [Str]) -> Shelves {
   }
 
   Shelves.new(all)
+}
+
+// Each book is titled with its call number, and one that ends in * is on loan.
+pub fn library_of(labels: [Str], ranges: [Str]) -> Library {
+  books = labels.map(label => Book {
+    call: call(label.trim_suffix("*")),
+    title: label,
+    author: "",
+    status: if label.ends_with("*") { :on_loan } else { :checked_in },
+  })
+
+  Library.new(books, shelves_of(ranges))
+}
+
+const sample_holdings: Str = embed "../sample/holdings.csv"
+const sample_shelves: Str = embed "../sample/shelves.csv"
+
+pub fn sample_library() -> Library {
+  Library.new(csv_files.read_holdings(sample_holdings), csv_files.read_shelves(sample_shelves))
 }

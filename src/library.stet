@@ -32,3 +32,15 @@ pub fn Library.new(take books: List<Book>, take shelves: Shelves) -> Library {
 
 // The shelf that a book belongs on, or none if no range covers it.
 pub fn Library.home(self, id: BookId) -> Size? { @shelves.find(@books[id].call) }
+
+// The books that should be standing on the shelves now, in order.
+pub fn Library.standing(self) -> List<BookId> {
+  claim every id in result { id < @books.size and @books[id].status is :checked_in }
+
+  var ids = List<BookId>()
+  for id, book in @books {
+    if book.status is :checked_in { ids.push(id) }
+  }
+
+  ids
+}
