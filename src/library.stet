@@ -1,4 +1,5 @@
 // The holdings in call number order, and the shelf that each belongs on.
+import text_search
 import ./call_number { CallNumber }
 import ./shelves { Shelves }
 
@@ -15,7 +16,11 @@ pub data Book { call: CallNumber, title: Text, author: Text, status: Status }
 // A book's position in `Library.books`.
 pub type BookId = Size
 
-pub type Library { pub readonly books: List<Book>, pub readonly shelves: Shelves }
+pub type Library {
+  pub readonly books: List<Book>,
+  pub readonly shelves: Shelves,
+  search_texts: List<Text>,  // each book's title and author, folded once and not at every key
+}
   // The books are in call number order.
   claim every i in 0..@books.size {
     every j in i + 1..@books.size { not @books[j].call.is_before(@books[i].call) }
@@ -27,7 +32,8 @@ pub fn Library.new(take books: List<Book>, take shelves: Shelves) -> Library {
 
   prove is_strict_weak_order(books, (a, b) => a.call.is_before(b.call))
   books.sort_with((a, b) => a.call.is_before(b.call))
-  Library { books, shelves }
+  search_texts = books.map(book => searchable("{book.title} {book.author}"))
+  Library { books, shelves, search_texts }
 }
 
 // The shelf that a book belongs on, or none if no range covers it.
@@ -44,3 +50,20 @@ pub fn Library.standing(self) -> List<BookId> {
 
   ids
 }
+
+// The books that have every word of the query in their title or author, whether or not they're in.
+pub fn Library.search(self, query: Str) -> List<BookId> {
+  folded = searchable(query)
+  words = folded.split_in(word_breaks).filter(word => not word.is_empty())
+  var ids = List<BookId>()
+  for id, text in @search_texts {
+    if words.all(word => text.contains(word)) { ids.push(id) }
+  }
+
+  ids
+}
+
+const word_breaks = ascii_set(" ,.:;-")
+
+// Drops case, accents and apostrophes, so that "otoole" finds O'Toole.
+fn searchable(text: Str) -> Text { text_search.fold(text).replace("'", "").replace("’", "") }

@@ -11,11 +11,16 @@ table Column  | title: Str    | width: ui.Length {
   call_number | "Call number" | :at_most(24)
   book_title  | "Title"       | :weighted(2)
   author      | "Author"      | :fill
+  status      | "Status"      | :fixed(7)
 }
+
+const browse_columns: List<Column> = [:shelf, :call_number, :book_title, :author]
 
 // This runs again after every key, so the state changes only inside a handler.
 pub fn show(edit app: App) {
-  ui.column(height: :fill, padding: (1, 0), () => browse_screen(edit app))
+  ui.column(height: :fill, padding: (1, 0), () => {
+    if app.query is some(query) { search_screen(edit app, query) } else { browse_screen(edit app) }
+  })
 }
 
 fn browse_screen(edit app: App) {
@@ -27,10 +32,27 @@ fn browse_screen(edit app: App) {
   }
 
   ui.separator()
-  book_table(edit app, Column.all)
+  book_table(edit app, browse_columns)
+  if ui.is_pressed(:char('/'), help: "search") { app.search("") }
   if ui.is_pressed(:left, help: "previous shelf") { app.select_previous_shelf() }
   if ui.is_pressed(:right, help: "next shelf") { app.select_next_shelf() }
   if ui.is_pressed(:char('q'), help: "quit") { ui.quit() }
+  ui.key_help()
+}
+
+fn search_screen(edit app: App, query: Str) {
+  var typed: Text = query
+  ui.row(gap: 1, () => {
+    ui.label("Search:", style: heading)
+    _ = ui.text_input("query", edit typed, placeholder: "words from the title or the author")
+  })
+
+  if typed != query { app.search(typed) }
+
+  ui.label("{app.listed.size.with_noun("book", "books")} found")
+  ui.separator()
+  book_table(edit app, Column.all)
+  if ui.is_pressed(:escape, help: "back to the shelves") { app.end_search() }
   ui.key_help()
 }
 
@@ -40,6 +62,7 @@ fn book_table(edit app: App, columns: [Column]) {
     columns.map(column => ui.TableColumn { title: column.title, width: column.width }),
     app.listed.size,
     app.selected,
+    takes_focus: app.query is none,
     (row, column) => ui.label(cell_text(app.library, app.listed[row], columns[column])),
   )
 }
@@ -51,6 +74,7 @@ fn cell_text(library: Library, id: BookId, column: Column) -> Str {
     :call_number => book.call.label
     :book_title => book.title
     :author => book.author
+    :status => book.status.label
   }
 }
 

@@ -4,6 +4,7 @@ import ./helpers { library_of, sample_library }
 const down = "\x1b[B"
 const right = "\x1b[C"
 const left = "\x1b[D"
+const escape = "\x1b"
 
 fn render(edit session: ui.Session, edit app: App) -> tui.Frame {
   session.render((edit provider) => with ui.View = edit provider { show(edit app) })
@@ -40,4 +41,21 @@ test "Left and Right move a shelf at a time, and stop at the ends" {
 
 test "an empty library says so" {
   expect rows_after(library_of([], []), "{down}{right}{left}")[1] == "No books are in."
+}
+
+test "a search narrows as it's typed, and q is only a letter there" {
+  expect rows_after(sample_library(), "/q")[1] == "4 books found"
+  expect selected_after("/quiet") == "A1 155.232 CAI Quiet Susan Cain in"
+  expect selected_after("/bryson{down}") == "B1 612 BRY The Body Bill Bryson in"
+  expect rows_after(sample_library(), "/zzz")[1] == "0 books found"
+}
+
+test "a search finds a book on loan, and says that it's out" {
+  expect selected_after("/nosrat").ends_with("on loan")
+}
+
+test "Esc goes from a search to where the book stands" {
+  expect selected_after("/hobbit{escape}").starts_with("Fiction 3 FIC TOL")
+  expect selected_after("/nosrat{escape}").starts_with("B3 641.5 LOP")
+  expect selected_after("/zzz{escape}").starts_with("A1 005.133 KER")
 }

@@ -1,0 +1,22 @@
+import ./helpers { sample_library }
+
+fn titles_found(query: Str) -> List<Text> {
+  library = sample_library()
+  library.search(query).map(id => library.books[id].title)
+}
+
+test "every word has to be in the title or the author, in any order" {
+  expect titles_found("bryson") == ["The Mother Tongue", "The Body"]
+  expect titles_found(each("body bryson", " Bryson, Bill: bod ")) == ["The Body"]
+  expect titles_found("body tongue").is_empty()
+}
+
+test "a search ignores case, accents, apostrophes and the spacing of initials" {
+  expect titles_found(each("BRONTE", "brontë")) == ["Jane Eyre"]
+  expect titles_found(each("otoole", "O’Toole")) == ["We Don't Know Ourselves"]
+  expect titles_found("J.R.R. Tolkien") == ["The Hobbit"]
+}
+
+test "an empty search finds every book" {
+  expect titles_found("").size == sample_library().books.size
+}
