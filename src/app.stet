@@ -16,8 +16,8 @@ pub fn App.new(take library: Library) -> App {
 pub fn App.selected_book(self) -> BookId? { @listed.get(@selected) }
 
 pub fn App.select_next_shelf(edit self) {
-  here = @library.home(@selected_book() else return)
-  if @listed[@selected..].find_where(id => @library.home(id) != here) is some(distance) {
+  here = @library.homes[@selected_book() else return]
+  if @listed[@selected..].find_where(id => @library.homes[id] != here) is some(distance) {
     @selected += distance
   }
 }
@@ -25,8 +25,8 @@ pub fn App.select_next_shelf(edit self) {
 // Goes to the start of this shelf, or from there to the start of the one before.
 pub fn App.select_previous_shelf(edit self) {
   if @selected == 0 { return }
-  shelf = @library.home(@listed[@selected - 1])
-  while @selected > 0 and @library.home(@listed[@selected - 1]) == shelf { @selected -= 1 }
+  shelf = @library.homes[@listed[@selected - 1]]
+  while @selected > 0 and @library.homes[@listed[@selected - 1]] == shelf { @selected -= 1 }
 }
 
 pub fn App.search(edit self, query: Str) {

@@ -19,12 +19,15 @@ pub type BookId = Size
 pub type Library {
   pub readonly books: List<Book>,
   pub readonly shelves: Shelves,
+  pub readonly homes: List<Size?>,  // each book's shelf, or none if no range covers it
   search_texts: List<Text>,  // each book's title and author, folded once and not at every key
 }
   // The books are in call number order.
   claim every i in 0..@books.size {
     every j in i + 1..@books.size { not @books[j].call.is_before(@books[i].call) }
   }
+  claim @homes.size == @books.size
+  claim every id in 0..@books.size { @homes[id] == @shelves.find(@books[id].call) }
 
 pub fn Library.new(take books: List<Book>, take shelves: Shelves) -> Library {
   // No book is lost or repeated.
@@ -32,12 +35,10 @@ pub fn Library.new(take books: List<Book>, take shelves: Shelves) -> Library {
 
   prove is_strict_weak_order(books, (a, b) => a.call.is_before(b.call))
   books.sort_with((a, b) => a.call.is_before(b.call))
+  homes = books.map(book => shelves.find(book.call))
   search_texts = books.map(book => searchable("{book.title} {book.author}"))
-  Library { books, shelves, search_texts }
+  Library { books, shelves, homes, search_texts }
 }
-
-// The shelf that a book belongs on, or none if no range covers it.
-pub fn Library.home(self, id: BookId) -> Size? { @shelves.find(@books[id].call) }
 
 // The books that should be standing on the shelves now, in order.
 pub fn Library.standing(self) -> List<BookId> {

@@ -26,7 +26,7 @@ pub fn show(edit app: App) {
 fn browse_screen(edit app: App) {
   ui.label("Where Is That Book", style: heading)
   if app.selected_book() is some(id) {
-    ui.label(shelf_sign(app.library, app.library.home(id)))
+    ui.label(shelf_sign(app.library, app.library.homes[id]))
   } else {
     ui.label("No books are in.")
   }
@@ -70,7 +70,7 @@ fn book_table(edit app: App, columns: [Column]) {
 fn cell_text(library: Library, id: BookId, column: Column) -> Str {
   book = library.books[id]
   match column {
-    :shelf => if library.home(id) is some(at) { library.shelves.all[at].name } else { "(none)" }
+    :shelf => if library.homes[id] is some(at) { library.shelves.all[at].name } else { "(none)" }
     :call_number => book.call.label
     :book_title => book.title
     :author => book.author

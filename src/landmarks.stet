@@ -1,0 +1,70 @@
+// The books to look for on either side of a place on a shelf.
+import ./library { BookId, Library }
+
+// A place just before the book at position `gap`, or after the last book. Where no shelf covers the
+// place, `shelf` is none, and the books of every shelf count as its neighbors.
+pub data Spot { shelf: Size?, gap: Size }
+
+// Both lists are in shelf order.
+pub data Landmarks { left: List<BookId>, right: List<BookId> }
+
+pub fn proper_spot(library: Library, id: BookId) -> Spot {
+  Spot { shelf: library.homes[id], gap: id }
+}
+
+// The books that should be standing around `spot`, apart from the one that's being sought.
+pub fn around(library: Library, spot: Spot, sought: BookId) -> Landmarks {
+  // Nobody is told to look for a book that's on loan.
+  claim every id in result.left + result.right {
+    id < library.books.size and library.books[id].status is not :on_loan
+  }
+
+  // Each side has just the books that should be there, in order.
+  claim lists_landmarks(result.left, library, spot.shelf, sought, 0, spot.gap)
+  claim lists_landmarks(result.right, library, spot.shelf, sought, spot.gap, library.books.size)
+
+  Landmarks {
+    left: between(library, spot.shelf, sought, 0, spot.gap),
+    right: between(library, spot.shelf, sought, spot.gap, library.books.size),
+  }
+}
+
+fn between(library: Library, shelf: Size?, sought: BookId, start: Size, end: Size) -> List<BookId> {
+  require start <= end <= library.books.size
+  claim lists_landmarks(result, library, shelf, sought, start, end)
+
+  var ids = List<BookId>()
+  for id in start..end {
+    invariant lists_landmarks(ids, library, shelf, sought, start, id)
+
+    is_near = shelf is none or library.homes[id] == shelf
+    if is_near and id != sought and library.books[id].status is :checked_in { ids.push(id) }
+  }
+
+  ids
+}
+
+// Whether `ids` has each landmark from `start` up to `end`, in order, and nothing else.
+spec fn lists_landmarks(
+  ids: [BookId],
+  library: Library,
+  shelf: Size?,
+  sought: Int,
+  start: Int,
+  end: Int,
+) -> Bool {
+  (every id in ids {
+    start <= id < end and is_landmark(library, id, shelf, sought)
+  })
+    and (every id in start..end {
+      if is_landmark(library, id, shelf, sought) { ids.has(id) }
+    })
+    and (every i in 1..ids.size { ids[i - 1] < ids[i] })
+}
+
+spec fn is_landmark(library: Library, id: Int, shelf: Size?, sought: Int) -> Bool {
+  0 <= id < library.books.size
+    and id != sought
+    and library.books[id].status is :checked_in
+    and (shelf is none or library.shelves.find(library.books[id].call) == shelf)
+}
