@@ -1,16 +1,29 @@
 // Where the librarian is in the program, and how they can move. It knows nothing about the screen.
+import unicode
 import ./library { BookId, Library }
+
+// The list is what's being browsed, or what a search has found.
+pub type Screen = list | book(BookId)
 
 // The state is copied for each key, so its large parts are frozen.
 pub type App {
   pub readonly library: Frozen<Library>,
+  pub readonly longest_label: Size,
+  pub readonly longest_shelf_name: Size,
+  pub readonly screen: Screen = :list,
   pub readonly query: Text? = none,  // none while browsing
   pub readonly listed: Frozen<List<BookId>>,
   pub selected: Size = 0,  // a position in `listed`
 }
 
 pub fn App.new(take library: Library) -> App {
-  App { listed: Frozen.of(library.standing()), library: Frozen.of(library) }
+  App {
+    longest_label: library.books.map(book => unicode.display_width(book.call.label)).max() else 0,
+    longest_shelf_name: library.shelves.all.map(shelf => unicode.display_width(shelf.name)).max()
+      else 0,
+    listed: Frozen.of(library.standing()),
+    library: Frozen.of(library),
+  }
 }
 
 pub fn App.selected_book(self) -> BookId? { @listed.get(@selected) }
@@ -36,9 +49,23 @@ pub fn App.search(edit self, query: Str) {
 }
 
 // Goes back to browsing, at the place where the selected book stands.
-pub fn App.end_search(edit self) {
+fn App.end_search(edit self) {
   found = @selected_book() else 0
   @query = none
   @listed = Frozen.of(@library.standing())
   @selected = @listed.find_last_where(id => id <= found) else 0
+}
+
+pub fn App.go_deeper(edit self) {
+  match @screen {
+    :list => if @selected_book() is some(id) { @screen = :book(id) }
+    :book(_) => {}
+  }
+}
+
+pub fn App.go_back(edit self) {
+  match @screen {
+    :list => if @query is not none { @end_search() }
+    :book(_) => @screen = :list
+  }
 }

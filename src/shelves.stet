@@ -51,3 +51,8 @@ pub fn Shelves.find(self, call: CallNumber) -> Size? {
   started = @all.partition_point(shelf => not call.is_before(shelf.first))
   if started > 0 and @all[started - 1].covers(call) { started - 1 } else { none }
 }
+
+// Whether some shelf's range starts or ends in a collection with this prefix, such as J or FIC.
+pub fn Shelves.has_prefix(self, word: Str) -> Bool {
+  @all.any(shelf => shelf.first.parts[0].letters == word or shelf.last.parts[0].letters == word)
+}

@@ -59,3 +59,30 @@ test "Esc goes from a search to where the book stands" {
   expect selected_after("/nosrat{escape}").starts_with("B3 641.5 LOP")
   expect selected_after("/zzz{escape}").starts_with("A1 005.133 KER")
 }
+
+fn screen_after(keys: Str) -> Text { frame_after(sample_library(), keys).text() }
+
+test "an opened book stands among its neighbors, in order, without the one on loan" {
+  screen = screen_after("/hazan\r")
+  expect screen.contains("Shelf B3: 641.5 to 641.59") and screen.contains("▲ should be here")
+  expect screen.contains(
+    "│641.555││641.5636││641.5944│║ 641.5945 ║│641.5946││641.5951││ 641.5954 │█"
+  )
+  expect screen.contains(
+    "│  CLA  ││  OTT   ││  CHI   │║   HAZ    ║│  ROD   ││  DUN   ││   JAF    │█"
+  )
+  expect screen.contains("…└─")
+}
+
+test "a book on loan is drawn as an outline" {
+  screen = screen_after("/nosrat\r")
+  expect screen.contains("it's on loan") and screen.contains("█│ LOP  │╎ NOS  ╎│  ROM  │")
+}
+
+test "Esc goes back to the search as it was" {
+  expect screen_after("/cook{down}\r{escape}") == screen_after("/cook{down}")
+}
+
+test "Enter does nothing when nothing was found" {
+  expect screen_after("/zzz\r") == screen_after("/zzz")
+}

@@ -1,0 +1,65 @@
+import ./helpers { library_of }
+
+const ranges: [Str; 4] = ["000-999", "FIC A-FIC Z", "J 000-J FIC Z", "REF 000-REF 999"]
+
+// How the first of these books would be filed after each slip of one kind.
+fn filed_as(kind: Kind, labels: [Str]) -> List<Text> {
+  library = library_of(labels, ranges)
+  id = library.books.find_where(book => book.title == labels[0]) else panic("it's in the list")
+  for_book(library, id).filter(slip => slip.kind == kind).map(slip => slip.filed_as.label)
+}
+
+test "a prefix is overlooked one word at a time" {
+  expect filed_as(:overlooked_prefix, ["J 641.5 KAT"]) == ["641.5 KAT"]
+  expect filed_as(:overlooked_prefix, ["J 92 LINCOLN"]) == ["92 LINCOLN"]
+  expect filed_as(:overlooked_prefix, ["NEW J 031"]) == ["J 031", "NEW 031"]
+  expect filed_as(:overlooked_prefix, ["J FIC DAHL"]) == ["FIC DAHL", "J DAHL"]
+  expect filed_as(:overlooked_prefix, ["FIC LE GUIN"]) == ["LE GUIN"]
+  expect filed_as(:overlooked_prefix, ["FIC ODA v.100"]) == ["ODA V 100"]
+  expect filed_as(:overlooked_prefix, [each("641.5 J", "J")]).is_empty()
+}
+
+test "digits that are side by side are swapped, even across the point" {
+  expect filed_as(:swapped_digits, ["641.55 ROS 2019"])
+    == ["645.15 ROS 2019", "614.55 ROS 2019", "461.55 ROS 2019"]
+  expect filed_as(:swapped_digits, [each("555.5", "FIC ROW 2019", "FIC ODA v.123")]).is_empty()
+}
+
+test "a missed decimal point sends a long number late, and a short one early" {
+  expect filed_as(:missed_point_late, ["641.5945", "641.6", "641.86", "641.87125", "642.1"])
+    == ["641.86"]
+  expect filed_as(:missed_point_early, ["641.6", "640.99", "641.3", "641.33", "641.59"])
+    == ["641.33"]
+  expect filed_as(:missed_point_late, ["641.05", "641.3", "641.6"]) == ["641.3"]
+}
+
+test "a missed decimal point goes by the books that are in, in the same collection" {
+  expect filed_as(:missed_point_late, ["641.5945", "641.6", "641.86*", "J 641.9"]) == ["641.6"]
+}
+
+test "a missed decimal point is no slip where it gives the right order" {
+  kind = each(Kind.missed_point_late, Kind.missed_point_early)
+  expect filed_as(kind, ["641.55", "641", "641.3", "641.55 A", "641.66"]).is_empty()
+}
+
+test "decimals are ignored together, or skipped one at a time" {
+  expect filed_as(:ignored_decimals, ["J 641.594 A"]) == ["J 641 A"]
+  expect filed_as(:skipped_digit, ["641.594 A"]) == ["641.59 A", "641.54 A", "641.94 A"]
+  expect filed_as(each(Kind.ignored_decimals, Kind.skipped_digit), ["641 A"]).is_empty()
+}
+
+test "a digit is taken for one that looks like it" {
+  expect filed_as(:look_alike_digit, ["641.3"]) == ["641.8", "647.3", "541.3", "841.3"]
+}
+
+test "letters are swapped in the author's name, and not in the prefix" {
+  expect filed_as(:swapped_letters, ["J FIC DAHL"]) == ["J FIC DHAL", "J FIC ADHL"]
+  expect filed_as(:swapped_letters, ["REF 031 LEE"]) == ["REF 031 ELE"]
+  expect filed_as(:swapped_letters, ["813 S54"]).is_empty()
+}
+
+test "any call number has its slips, likeliest first" (label: Text) {
+  if CallNumber.read(label) is none { return }
+  slips = for_book(library_of([label], ranges), 0)
+  expect slips.map(slip => Int(slip.kind)).is_sorted()
+}
