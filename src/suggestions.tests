@@ -1,0 +1,110 @@
+import ./helpers { library_of }
+import ./slips { Kind }
+
+fn first_book(library: Library, labels: [Str]) -> BookId {
+  library.books.find_where(book => book.title == labels[0]) else panic("it's in the list")
+}
+
+// The suggestions for the first of these books.
+fn suggested(labels: [Str], ranges: [Str]) -> List<Text> {
+  library = library_of(labels, ranges)
+  for_book(library, first_book(library, labels)).map(found => {
+    "{library.shelves.all[found.shelf].name}: {found.slip.kind} {found.slip.filed_as.label}"
+  })
+}
+
+test "each shelf is listed once, under the likeliest slip that leads there" {
+  // 614.5 is a swap and 541.5 a look-alike, and both lead to the first shelf for children.
+  expect suggested(["J 641.5"], ["000-999", "J 500-J 619", "J 620-J 699", "J 700-J 999"]) == [
+    "000-999: overlooked_prefix 641.5",
+    "J 500-J 619: swapped_digits J 614.5",
+    "J 700-J 999: look_alike_digit J 841.5",
+  ]
+}
+
+test "a slip that leads home, or to no shelf, isn't listed" {
+  expect suggested(["J 641.5"], ["J 000-J 999"]).is_empty()
+  expect suggested(["641.5"], []).is_empty()
+}
+
+test "a book with no shelf of its own still has suggestions" {
+  expect suggested(["YA 641.5"], ["600-699"]) == ["600-699: overlooked_prefix 641.5"]
+}
+
+test "after a missed decimal point, the book is on the right side of its neighbor" {
+  labels = ["641.55", "641.333", "641.444", "641.6", "641.7", "641.777"]
+  library = library_of(labels, ["641.3-641.4", "641.5-641.5", "641.6-641.9"])
+  spots = for_book(library, first_book(library, labels)).map(found => found.spot(library))
+  expect spots == [Spot { shelf: 2, gap: 5 }, Spot { shelf: 0, gap: 0 }]
+}
+
+// A model that works on plain numbers. A book is a prefix and five digits, of which the last two
+// follow the point, and in each collection there's a shelf for each half of a whole number.
+type Digit = Int where 0 <= it <= 9
+data ModelBook { is_junior: Bool, digits: [Digit; 5] }
+
+fn ModelBook.label(self) -> Text {
+  [a, b, c, d, e] = @digits
+  "{if @is_junior { "J " } else { "" }}{a}{b}{c}.{d}{e}"
+}
+
+fn ModelBook.shelf(self) -> Int {
+  [a, b, c, d, _] = @digits
+  (if @is_junior { 2000 } else { 0 }) + (a * 100 + b * 10 + c) * 2 + d / 5
+}
+
+// The shelves that one slip of this kind leads to. A book that's alone has no neighbors to be
+// compared with, and these have no letters.
+fn ModelBook.shelves_after(self, kind: Kind) -> List<Int> {
+  [a, b, c, d, e] = @digits
+  var changed = List<[Digit; 5]>()
+  match kind {
+    :overlooked_prefix => return [ModelBook { ..self, is_junior: false }.shelf()]
+    :swapped_digits =>
+      changed = [[b, a, c, d, e], [a, c, b, d, e], [a, b, d, c, e], [a, b, c, e, d]]
+    :ignored_decimals => changed = [[a, b, c, 0, 0]]
+    :skipped_digit => changed = [[a, b, c, e, 0], [a, b, c, d, 0]]
+    :look_alike_digit => for place in 0..5 {
+      for other in 0..=9 {
+        pair = (min(other, @digits[place]), max(other, @digits[place]))
+        if pair is (0, 8) | (1, 7) | (3, 8) | (5, 6) | (6, 8) {
+          var digits = @digits
+          digits[place] = other
+          changed.push(digits)
+        }
+      }
+    }
+    :missed_point_late | :missed_point_early | :swapped_letters => {}
+  }
+
+  changed.map(digits => ModelBook { ..self, digits }.shelf())
+}
+
+fn half_number_ranges() -> List<Text> {
+  var ranges = List<Text>()
+  for prefix in ["", "J "] {
+    for whole in 0..1000 {
+      class = "{prefix}{whole.zero_pad(3)}"
+      ranges += ["{class}-{class}.4", "{class}.5-{class}.9"]
+    }
+  }
+
+  ranges
+}
+
+test "the suggestions agree with a model" (books: List<ModelBook>) {
+  shelves = helpers.shelves_of(half_number_ranges().map(range => range[..]))
+  for book in books.first_items(10) {
+    var expected = Map<Int, Kind>()
+    for kind in Kind.all {
+      for shelf in book.shelves_after(kind) {
+        if shelf != book.shelf() and not expected.has(shelf) { expected[shelf] = kind }
+      }
+    }
+
+    found = for_book(Library.new(library_of([book.label()], []).books, shelves), 0)
+    expect found.size == expected.size
+    expect Map.of(found, one => (Int(one.shelf), one.slip.kind)) == expected
+    expect found.map(one => Int(one.slip.kind)).is_sorted()
+  }
+}
