@@ -1,9 +1,13 @@
 // Where the librarian is in the program, and how they can move. It knows nothing about the screen.
 import unicode
 import ./library { BookId, Library }
+import ./suggestions { Suggestion }
 
 // The list is what's being browsed, or what a search has found.
-pub type Screen = list | book(BookId)
+pub type Screen = list | book(BookId) | places(Places)
+
+// The other shelves to check for a book.
+pub data Places { book: BookId, suggestions: Frozen<List<Suggestion>>, selected: Size = 0 }
 
 // The state is copied for each key, so its large parts are frozen.
 pub type App {
@@ -59,7 +63,11 @@ fn App.end_search(edit self) {
 pub fn App.go_deeper(edit self) {
   match @screen {
     :list => if @selected_book() is some(id) { @screen = :book(id) }
-    :book(_) => {}
+    :book(book) => {
+      @screen =
+        :places(Places { book, suggestions: Frozen.of(suggestions.for_book(@library, book)) })
+    }
+    :places(_) => {}
   }
 }
 
@@ -67,5 +75,10 @@ pub fn App.go_back(edit self) {
   match @screen {
     :list => if @query is not none { @end_search() }
     :book(_) => @screen = :list
+    :places(places) => @screen = :book(places.book)
   }
+}
+
+pub fn App.select_place(edit self, position: Size) {
+  if edit @screen is :places(places) { places.selected = position }
 }

@@ -7,9 +7,9 @@ import ./shelves { Shelves }
 // From the likeliest to the least likely. `outcome` goes before the slip's `filed_as`.
 pub table Kind       | title: Str             | outcome: Str {
   overlooked_prefix  | "Overlooked prefix"    | "read as"
+  missed_point_late  | "Missed decimal point" | "as a whole number, it follows"
+  missed_point_early | "Missed decimal point" | "as a whole number, it precedes"
   swapped_digits     | "Swapped digits"       | "read as"
-  missed_point_late  | "Missed decimal point" | "put after"
-  missed_point_early | "Missed decimal point" | "put before"
   ignored_decimals   | "Ignored decimals"     | "read as"
   skipped_digit      | "Skipped digit"        | "read as"
   swapped_letters    | "Swapped letters"      | "read as"

@@ -1,12 +1,16 @@
 // What the screen shows, and what each key does.
 import extra/term_ui as ui
 import extra/tui { Style }
-import ./app { App }
+import ./app { App, Places }
 import ./landmarks { Spot }
 import ./library { BookId, Library }
 import ./spines
+import ./suggestions { Suggestion }
 
 const heading = Style { bold: true, color: :cyan }
+
+// The rows that the list of suggestions leaves for its header and for the picture below it.
+const rows_beside_suggestions = 15
 
 table Column  | title: Str {
   shelf       | "Shelf"
@@ -24,6 +28,7 @@ pub fn show(edit app: App) {
     :list if app.query is some(query) => search_screen(edit app, query)
     :list => browse_screen(edit app)
     :book(id) => book_screen(edit app, id)
+    :places(places) => places_screen(edit app, places)
   })
 }
 
@@ -75,6 +80,61 @@ fn book_screen(edit app: App, id: BookId) {
     shelf_picture(app.library, id, spot, :ghost, "▲ goes here when it's back")
   }
 
+  if ui.is_pressed(:enter, help: "other shelves to check") { app.go_deeper() }
+  leaving_keys(edit app)
+}
+
+fn places_screen(edit app: App, places: Places) {
+  book_heading(app.library, places.book)
+  ui.separator()
+  if places.suggestions.is_empty() {
+    ui.text("No single slip leads to another shelf.")
+    ui.spacer()
+  } else {
+    ui.with_size((_, rows) => {
+      app.select_place(suggestion_table(app, places, max(rows - rows_beside_suggestions, 2)))
+      ui.separator()
+      chosen_place(app.library, places)
+    })
+  }
+
+  leaving_keys(edit app)
+}
+
+fn chosen_place(library: Library, places: Places) {
+  chosen = places.suggestions[places.selected]
+  sign = shelf_sign(library, chosen.shelf)
+  ui.label("{places.selected + 1} of {places.suggestions.size}. {sign}")
+  shelf_picture(library, places.book, chosen.spot(library), :ghost, "▲ look here")
+}
+
+// Returns the selected row.
+fn suggestion_table(app: App, places: Places, max_rows: Size) -> Size {
+  columns = [
+    ui.TableColumn { title: "Check", width: column_width(app, :shelf) },
+    ui.TableColumn { title: "Slip", width: :fixed(21) },
+    ui.TableColumn { title: "What happened" },
+  ]
+  ui.table_list(
+    "places",
+    columns,
+    places.suggestions.size,
+    places.selected,
+    height: :fixed(1 + min(places.suggestions.size, max_rows)),
+    (row, column) => ui.label(suggestion_text(app.library, places.suggestions[row], column)),
+  )
+}
+
+fn suggestion_text(library: Library, suggestion: Suggestion, column: Size) -> Text {
+  slip = suggestion.slip
+  match column {
+    0 => library.shelves.all[suggestion.shelf].name
+    1 => slip.kind.title
+    else => "{slip.kind.outcome} {slip.filed_as.label}"
+  }
+}
+
+fn leaving_keys(edit app: App) {
   if ui.is_pressed(:escape, help: "back") { app.go_back() }
   if ui.is_pressed(:char('q'), help: "quit") { ui.quit() }
   ui.key_help()

@@ -1,5 +1,6 @@
 // A Session runs the view with no terminal.
 import ./helpers { library_of, sample_library }
+import ./library { Book }
 
 const down = "\x1b[B"
 const right = "\x1b[C"
@@ -85,4 +86,75 @@ test "Esc goes back to the search as it was" {
 
 test "Enter does nothing when nothing was found" {
   expect screen_after("/zzz\r") == screen_after("/zzz")
+}
+
+test "going deeper lists the other shelves, each with its slip" {
+  expect rows_after(sample_library(), "/hazan\r\r")[4..9] == [
+    "B4 Missed decimal point as a whole number, it follows 641.86 SAF ┃",
+    "B1 Swapped digits read as 614.5945 HAZ ┃",
+    "A3 Swapped digits read as 461.5945 HAZ ┃",
+    "B2 Ignored decimals read as 641 HAZ ┃",
+    "A4 Look-alike digit read as 541.5945 HAZ",
+  ]
+  expect selected_after("/matilda\r\r") == "Fiction 1 Overlooked prefix read as FIC DAH"
+}
+
+test "the chosen shelf is drawn, with the place to look" {
+  screen = screen_after("/hazan\r\r{down}")
+  expect screen.contains("2 of 6. Shelf B1: 600 to 629") and screen.contains("▲ look here")
+  expect screen.contains("│ 614.518 │╎ 641.5945 ╎│616.994 │")
+}
+
+test "Esc goes back a level at a time" {
+  expect screen_after("/hazan\r\r{down}{escape}") == screen_after("/hazan\r")
+}
+
+test "it says so when no slip leads elsewhere" {
+  rows = rows_after(library_of(["555"], ["000-999"]), "\r\r{down}\r")
+  expect rows.has("No single slip leads to another shelf.")
+}
+
+// Seven kinds of call number over four shelves, so that neighbors and ties are common.
+const crowded_labels: [Str; 7] = ["641.5", "641.5945", "641.6", "641.86", "614.5", "J 641.5", "700"]
+type LabelIndex = Int where 0 <= it < 7
+
+test "no book on loan is ever drawn beside the one that's sought" (
+  others: List<(LabelIndex, Bool)>,
+  sought: LabelIndex,
+) {
+  var books = others.first_items(8).map(((at, is_out)) => Book {
+    call: helpers.call(crowded_labels[at]),
+    title: if is_out { "LENT" } else { "Here" },
+    author: "",
+    status: if is_out { :on_loan } else { :checked_in },
+  })
+
+  call = helpers.call(crowded_labels[sought])
+  books.push(Book { call, title: "Sought", author: "", status: :checked_in })
+  shelves = helpers.shelves_of(["600-619", "620-641.59", "641.6-699", "J 000-J 999"])
+  crowded = Library.new(books, shelves)
+  for keys in ["", "/sought\r", "/sought\r\r", "/sought\r\r{down}", "/sought\r\r{down}{down}"] {
+    expect not frame_after(crowded, keys).text().contains("LENT")
+  }
+}
+
+test "any keys work on a screen of any size" (choices: List<u8>, columns: u8, rows: u8) {
+  var app = App.new(sample_library()), session = ui.Session.new((Int(columns), Int(rows % 50)))
+  _ = render(edit session, edit app)
+  for choice in choices.first_items(30) {
+    events = session.active_events()
+    session.send_event(events[choice % events.size])
+    _ = render(edit session, edit app)
+    expect app.listed.is_empty() or app.selected < app.listed.size
+  }
+}
+
+test "any title can be drawn at any size" (title: Text, columns: u8, rows: u8) {
+  book = Book { call: helpers.call("J 641.5 KAT"), title, author: title, status: :checked_in }
+  var app = App.new(Library.new([book, book], helpers.shelves_of(["000-999", "J 000-J 999"])))
+  var session = ui.Session.new((Int(columns), Int(rows % 50)))
+  for keys in ["\r", "\r"] {
+    session.send_keys(keys)
+    _ = render(edit session, edit app)
+  }
 }
