@@ -174,6 +174,13 @@ fn agree_to_point(other: CallNumber, call: CallNumber, at: Size) -> Bool {
 
 // Compares the digits after the points as whole numbers, which may be too long for an Int.
 fn seems_smaller(a: CallNumber, b: CallNumber, at: Size) -> Bool {
-  (first, second) = (a.parts[at].fraction.trim_chars("0"), b.parts[at].fraction.trim_chars("0"))
+  (first, second) = (decimals_as_whole(a, at), decimals_as_whole(b, at))
   (first.size, first) < (second.size, second)
+}
+
+// This goes by the label, since a zero at the end makes the number seem larger.
+fn decimals_as_whole(call: CallNumber, at: Size) -> Text {
+  words = call.words()
+  decimals = words[at].cut('.').1 else ""
+  decimals[decimals.skip(0, "0")..]
 }

@@ -33,6 +33,10 @@ test "a missed decimal point sends a long number late, and a short one early" {
   expect filed_as(:missed_point_late, ["641.05", "641.3", "641.6"]) == ["641.3"]
 }
 
+test "to someone who misses the decimal point, a zero at the end counts" {
+  expect filed_as(:missed_point_late, ["209.8665", "209.9", "209.9960"]) == ["209.9"]
+}
+
 test "a missed decimal point goes by the books that are in, in the same collection" {
   expect filed_as(:missed_point_late, ["641.5945", "641.6", "641.86*", "J 641.9"]) == ["641.6"]
 }
