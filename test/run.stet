@@ -1,6 +1,6 @@
 // Types into the built program, PROGRAM, on a terminal of its own, and checks what it draws.
 //
-// Keep this to starting, a key or two and quitting. Test whole screens with a ui.Session.
+// It visits each screen once, with a large library. src/view.tests checks the screens in detail.
 import exec
 import io
 import net
@@ -11,9 +11,31 @@ import extra/tui
 // Plays the program's output on `screen`, which is a terminal emulator, until that shows `text`.
 fn wait_for(terminal: net.Conn, edit screen: tui.Pane, text: Str) {
   while not screen.frame(0).text().contains(text) {
-    output = tasks.limit_waits(10s, () => terminal.next()) catch _ { none }
+    output = tasks.limit_waits(60s, () => terminal.next()) catch _ { none }
     _ = screen.push(output else panic("it didn't show {text}, but {screen.frame(0).text()}"))
   }
+}
+
+// What to type, and what the screen should then show.
+const steps: [(Str, Str); 5] = [
+  ("\x1b[C", "Shelf S1: 001 to 001"),
+  ("/", "300,000 books found"),
+  ("volume 123641", "1 book found"),
+  ("\r", "Shelf S641: 641 to 641"),
+  ("\r", "read as 614.123 ABC"),
+]
+
+// It's larger than a branch library, and isn't in order.
+fn write_library() {
+  var books = "call number,title,author,status\n", shelves = "shelf,first,last\n"
+  for n in 0..300_000 {
+    status = if n % 7 == 3 { "on loan" } else { "in" }
+    books.add("{(n % 1000).zero_pad(3)}.{n / 1000} ABC,Volume {n},A. Writer,{status}\n")
+  }
+
+  for n in 0..1000 { shelves.add("S{n},{n.zero_pad(3)},{n.zero_pad(3)}\n") }
+  io.save("books.csv", books)
+  io.save("shelves.csv", shelves)
 }
 
 fn main() {
@@ -26,18 +48,20 @@ fn main() {
     input_permit: exec.any_input(),
   }
 
-  io.save("books.csv", "call number,title,author,status\n520 SAG,Cosmos,,in\n641.5 ROM,Joy,,in\n")
-  io.save("shelves.csv", "shelf,first,last\nA1,500,619\nA2,620,699\n")
+  write_library()
   :started(child) =
     exec.start("{program} books.csv shelves.csv", options) else panic("it didn't start")
   terminal = Exec.stream(child, :input) else panic("it has no terminal")
   var screen = tui.Pane.new(80, 24, 0)
-  wait_for(terminal, edit screen, "Shelf A1")
-  terminal.add("\x1b[C".bytes)
-  wait_for(terminal, edit screen, "Shelf A2")
+  wait_for(terminal, edit screen, "Shelf S0: 000 to 000")
+  for (keys, expected) in steps {
+    terminal.add(keys.bytes)
+    wait_for(terminal, edit screen, expected)
+  }
+
   terminal.add("q".bytes)
 
   // Read to the end, since it can't end while the terminal's buffer is full.
-  while tasks.limit_waits(10s, () => terminal.next()) is not none {}
+  while tasks.limit_waits(60s, () => terminal.next()) is not none {}
   if not exec.wait_for_end(child) is :exited(0) { panic("it didn't end cleanly") }
 }
