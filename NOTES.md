@@ -15,3 +15,21 @@
 4. I'm never sent to the same shelf twice, or back to the shelf where the book belongs.
 5. Each suggested shelf names one slip, and that slip alone really leads there.
 6. A mistake in my files is reported with its line. No book is silently dropped or guessed at.
+
+## Other rules
+- Call numbers with no prefix come first, and then the collections alphabetically.
+- Case, accents, punctuation and spare zeros don't affect the order. A volume or a year sorts as a
+  whole number, and the digits of an author's mark, as in S54, sort as a fraction.
+- Copies with the same call number keep the order that they have in the file.
+- Browsing lists only the books that are in. A search finds them all and shows their status, and one
+  that isn't in is drawn as an outline when it's opened. A book that's away isn't a landmark either.
+- A search needs every word to be somewhere in the title or the author, and ignores case, accents
+  and apostrophes.
+- Shelves may leave gaps. A book in a gap is listed with no shelf, and is drawn among its nearest
+  neighbors. A slip that leads into a gap isn't suggested.
+- A shelf may start where another ends, and the later one then takes over from its first call
+  number. Ranges that overlap further, run backward, start alike or share a name are refused.
+- If several slips lead to one shelf, it names the likeliest.
+- The first mistake in a file stops the program with exit code 1. An unknown status, a blank title
+  and a missing call number are mistakes. A blank author or a blank row isn't.
+- The files are read once, at the start, and are never changed.
