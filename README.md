@@ -48,5 +48,6 @@ Both are CSV in UTF-8, with a header. Columns may be in any order, and others ar
 - Given a book's slips, each suggested shelf comes with one that leads there, and no other shelf
   that one leads to is left out.
 
-These are only tested: reading the files, splitting a call number into its parts, searching, working
-out the slips and ranking them, choosing the place on a shelf, and all that's drawn.
+These are only tested: reading the files, splitting a call number into its parts, what a range takes
+in, searching, working out the slips and ranking them, choosing the place on a shelf, and the screens
+that show all of this.

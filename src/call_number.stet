@@ -119,14 +119,9 @@ proof fn spelling_follows_worth(a: [u8], b: [u8], places: Int) {
   require worth(a, places) < worth(b, places)
   claim a.less(b)
 
-  is_below_one(a, places)
   if places > 0 and a.size > 0 and b.size > 0 {
-    is_below_one(a[1..], places - 1)
     is_below_one(b[1..], places - 1)
-    if a[0] == b[0] {
-      spelling_follows_worth(a[1..], b[1..], places - 1)
-      less_past(a, b, 1)
-    }
+    if a[0] == b[0] { spelling_follows_worth(a[1..], b[1..], places - 1) }
   }
 }
 

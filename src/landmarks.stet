@@ -35,8 +35,6 @@ fn between(library: Library, shelf: Size?, sought: BookId, start: Size, end: Siz
 
   var ids = List<BookId>()
   for id in start..end {
-    invariant lists_landmarks(ids, library, shelf, sought, start, id)
-
     is_near = shelf is none or library.homes[id] == shelf
     if is_near and id != sought and library.books[id].status is :checked_in { ids.push(id) }
   }
