@@ -6,6 +6,14 @@ import ./shelves { Conflict, Shelf, Shelves }
 
 pub data Mistake { line: Size, message: Text }
 
+// Another encoding is refused, since the bytes alone don't say which one it is.
+pub fn decode(bytes: [u8]) -> Str {
+  if bytes.utf8() is some(text) { return text }
+  index = bytes.split('\n').list().find_where(line => line.utf8() is none)
+    else panic("lines of UTF-8 make a file of UTF-8")
+  fail Mistake { line: index + 1, message: "this isn't UTF-8 text: save the file as CSV in UTF-8" }
+}
+
 pub fn read_holdings(text: Str) -> List<Book> {
   var books = List<Book>()
   each_row(text, ["call number", "title", "author", "status"], row => books.push(Book {

@@ -43,6 +43,25 @@ test "a mistake in the shelves is reported with its line" {
   expect shelves_mistake("A,600,699\nA,700,799") == "3: there's already a shelf A, on line 2"
 }
 
+fn line_not_utf8(bytes: [u8]) -> Size? {
+  _ = decode(bytes) catch mistake { return mistake.line }
+  none
+}
+
+test "text in UTF-8 is kept as it is" (text: Text) { expect decode(text) == text }
+
+test "the first byte that isn't UTF-8 is reported with its line" (
+  lines: List<Text>,
+  rest: List<u8>,
+) {
+  before = lines.join("\n")
+  expect line_not_utf8(concat([before, [0xff], rest])) == before.count("\n") + 1
+}
+
+// A character that's cut off by the end of a line, and the start of a file in UTF-16.
+expect line_not_utf8(['a', '\n', 0xc3, '\n', 0xab]) == 2
+expect line_not_utf8([0xff, 0xfe, 'c', 0]) == 1
+
 test "any cells are read or refused, and never dropped" (rows: List<(Text, Text, Text)>) {
   var out = csv.Writer.for_programs(',')
   for (label, title, author) in rows { out.write_row([label, title, author, "in"]) }

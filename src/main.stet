@@ -26,8 +26,8 @@ const time_to_stop = 5s
 type Failure { message: LogLine }
 
 fn load<T: Owned>(file: cli.File, parse: fn(Str) -> T fails csv_files.Mistake) -> T {
-  text = io.read_text(file.path()) catch e { fail Failure { message: "{e}" } }
-  parse(text) catch e {
+  bytes = io.read(file.path()) catch e { fail Failure { message: "{e}" } }
+  parse(csv_files.decode(bytes)) catch e {
     fail Failure { message: "{file}, line {e.line}: {system.unquoted_line(e.message)}" }
   }
 }

@@ -51,6 +51,18 @@ test "a mistake in a file is reported with the file's name and the line" {
   expect Log.lines == ["where-is-that-book: shelves.csv, line 2: shelf A1 ends before it starts"]
 }
 
+test "a letter in Latin-1 is reported with its line, in either file" {
+  run_as_written()
+  (name, before, after) = each(
+    ("books.csv", "call number,title,author,status\n1,Émile,,in\n2,Jane Eyre,Bront", ",in\n"),
+    ("shelves.csv", "shelf,first,last\r\nA1,500,599\r\nZo", ",600,699"),
+  )
+  Fs.files[name] = concat([before, [0xeb], after])
+  expect main() == 1
+  expect Log.lines
+    == ["where-is-that-book: {name}, line 3: this isn't UTF-8 text: save the file as CSV in UTF-8"]
+}
+
 test "a missing file is reported" {
   run_as_written()
   _ = Fs.files.swap_remove("books.csv")
