@@ -38,20 +38,45 @@ pub fn read_shelves(text: Str) -> Shelves {
   Shelves.new(all) catch conflict { fail describe(conflict) }
 }
 
-// Passes on each row that isn't blank, once the header is known to have these columns.
-fn each_row(text: Str, columns: [Str], handle: fn(csv.Reader) fails Mistake) {
-  {
-    var reader = csv.named_reader(text, csv.guess_separator(text))
-    reader.rename_columns(plain_words)
-    if columns.first_where(column => not reader.names.has(column)) is some(missing) {
-      fail Mistake { line: 1, message: "the header has no \"{missing}\" column" }
+// A row that has a cell for each of the header's `names`.
+data Row { line: Size, names: [Text], cells: [Text] }
+
+// Passes on each row that isn't blank, once the header is known to have these columns. The header
+// isn't left to `csv.named_reader`, which refuses a blank row that has too few cells.
+fn each_row(text: Str, columns: [Str], handle: fn(Row) fails Mistake) {
+  var reader = csv.reader(text, csv.guess_separator(text))
+  has_header = next_filled_row(edit reader)
+  names: List<Text> = if has_header { reader.row.map(plain_words) } else { [] }
+  check_header(names, columns, if has_header { reader.line } else { 1 })
+
+  while next_filled_row(edit reader) {
+    if reader.row.size != names.size {
+      fail Mistake { line: reader.line, message: "{csv.ErrorKind.wrong_cell_count.message()}" }
     }
 
-    while reader.next() {
-      if not reader.row.all(each_cell => each_cell.is_blank()) { handle(reader) }
+    handle(Row { line: reader.line, names, cells: reader.row })
+  }
+}
+
+// Returns false at the end of the file.
+fn next_filled_row(edit reader: csv.Reader) -> Bool {
+  loop {
+    has_row = reader.next() catch problem {
+      fail Mistake { line: problem.line, message: "{problem.kind.message()}" }
     }
-  } catch csv.ParseError(problem) {
-    fail Mistake { line: problem.line, message: "{problem.kind.message()}" }
+
+    if not has_row { return false }
+    if not reader.row.all(each_cell => each_cell.is_blank()) { return true }
+  }
+}
+
+fn check_header(names: [Text], columns: [Str], line: Size) {
+  for column in columns {
+    match names.count(name => name == column) {
+      0 => fail Mistake { line, message: "the header has no \"{column}\" column" }
+      1 => {}
+      else => fail Mistake { line, message: "the header has more than one \"{column}\" column" }
+    }
   }
 }
 
@@ -60,11 +85,12 @@ fn plain_words(text: Str) -> Text { single_spaced(text.lower_ascii().replace("_"
 
 fn single_spaced(text: Str) -> Text { text.words().list().join(" ") }
 
-fn cell(row: csv.Reader, column: Str) -> Text {
-  single_spaced(row.get(column) else panic("the header was checked"))
+fn cell(row: Row, column: Str) -> Text {
+  at = row.names.find_where(name => name == column) else panic("the header was checked")
+  single_spaced(row.cells[at])
 }
 
-fn filled_cell(row: csv.Reader, column: Str) -> Text {
+fn filled_cell(row: Row, column: Str) -> Text {
   text = cell(row, column)
   if text.is_empty() {
     fail Mistake { line: row.line, message: "\"{column}\" is blank" }
@@ -73,14 +99,14 @@ fn filled_cell(row: csv.Reader, column: Str) -> Text {
   text
 }
 
-fn call_number_in(row: csv.Reader, column: Str) -> CallNumber {
+fn call_number_in(row: Row, column: Str) -> CallNumber {
   label = filled_cell(row, column)
   CallNumber.read(label)
     else fail Mistake { line: row.line, message: "\"{label}\" isn't a call number" }
 }
 
 // An unknown status is refused, since a guess could make a landmark of a book that's on loan.
-fn status_in(row: csv.Reader) -> Status {
+fn status_in(row: Row) -> Status {
   word = filled_cell(row, "status")
   status_named(plain_words(word)) else fail Mistake {
     line: row.line,

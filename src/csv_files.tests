@@ -35,6 +35,19 @@ test "a mistake in the holdings is reported with its line" {
   expect holdings_mistake("{header}641,A,,in\n641,Salt, Fat,Nosrat,in").starts_with("3: ")
 }
 
+test "a mistake in the header is reported with its line, below blank rows too" {
+  expect holdings_mistake("\n\ncall number,title\n") == `3: the header has no "author" column`
+  expect holdings_mistake("\ncall number,title,Title,author,status\n")
+    == `2: the header has more than one "title" column`
+  expect holdings_mistake("note,call number,title,author,status,note\n") == "none"
+}
+
+test "a blank row is no mistake, wherever it is and however many cells it has" {
+  blank = each("", "  ", ",", ",,,", " , ,,,,")
+  expect read_holdings("{blank}\n{header}1,A,,in\n{blank}\n2,B,,in\n{blank}").size == 2
+  expect read_holdings("{blank.replace(",", ";")}\n{header.replace(",", ";")}1;A, B;;in").size == 1
+}
+
 test "a mistake in the shelves is reported with its line" {
   expect shelves_mistake("A,600,699\nB,700,799") == "none"
   expect shelves_mistake("A,600,699\nB,700,") == `3: "last" is blank`
