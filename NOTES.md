@@ -31,5 +31,8 @@
   number. Ranges that overlap further, run backward, start alike or share a name are refused.
 - If several slips lead to one shelf, it names the likeliest.
 - The first mistake in a file stops the program with exit code 1. An unknown status, a blank title
-  and a missing call number are mistakes. A blank author or a blank row isn't.
+  and a missing call number are mistakes. A blank author or a blank row isn't. The encoding is
+  checked before the rows, so a line that isn't UTF-8 is reported ahead of any other mistake.
+- A quoted cell may have several lines. It's refused if its first and last lines would be whole rows
+  without the quotes, since two stray quotes would otherwise hide the books between them.
 - The files are read once, at the start, and are never changed.

@@ -44,7 +44,8 @@ data Row { line: Size, names: [Text], cells: [Text] }
 // Passes on each row that isn't blank, once the header is known to have these columns. The header
 // isn't left to `csv.named_reader`, which refuses a blank row that has too few cells.
 fn each_row(text: Str, columns: [Str], handle: fn(Row) fails Mistake) {
-  var reader = csv.reader(text, csv.guess_separator(text))
+  separator = csv.guess_separator(text)
+  var reader = csv.reader(text, separator)
   has_header = next_filled_row(edit reader)
   names: List<Text> = if has_header { reader.row.map(plain_words) } else { [] }
   check_header(names, columns, if has_header { reader.line } else { 1 })
@@ -54,8 +55,27 @@ fn each_row(text: Str, columns: [Str], handle: fn(Row) fails Mistake) {
       fail Mistake { line: reader.line, message: "{csv.ErrorKind.wrong_cell_count.message()}" }
     }
 
+    if has_swallowed_rows(reader.row, separator) {
+      fail Mistake { line: reader.line, message: "a quote here joins this row to a later one" }
+    }
+
     handle(Row { line: reader.line, names, cells: reader.row })
   }
+}
+
+// Two stray quotes in one column, such as ditto marks, are valid CSV for a cell that holds all the
+// rows between them. Unlike a real cell of several lines, it finishes one row and starts another.
+fn has_swallowed_rows(cells: [Text], separator: csv.Separator) -> Bool {
+  for column, text in cells {
+    (first_line, some(_)) = text.cut('\n') else continue
+    last_line = text.cut_last('\n').1 else panic("it has a line break")
+    if first_line.bytes.count(byte => byte == separator) == cells.size - 1 - column
+        and last_line.bytes.count(byte => byte == separator) == column {
+      return true
+    }
+  }
+
+  false
 }
 
 // Returns false at the end of the file.

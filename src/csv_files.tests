@@ -48,6 +48,23 @@ test "a blank row is no mistake, wherever it is and however many cells it has" {
   expect read_holdings("{blank.replace(",", ";")}\n{header.replace(",", ";")}1;A, B;;in").size == 1
 }
 
+test "two stray quotes don't hide the rows between them" {
+  rows = each(
+    "2,B,\",in\n3,C,\",in",
+    "2,\"B,,in\r\n3,C,,in\r\n\r\n4,Vinyl 12\",,in",
+    "\"2,B,,in\n3\",C,,in",
+  )
+  expect holdings_mistake("{header}1,A,,in\n{rows}")
+    == "3: a quote here joins this row to a later one"
+  expect shelves_mistake("\"A,100,199\nB\",200,299")
+    == "2: a quote here joins this row to a later one"
+}
+
+test "a title may have both commas and line breaks" {
+  books = read_holdings("{header}641.5,\"Salt, Fat, Acid,\nHeat\",,in")
+  expect books.map(book => book.title) == ["Salt, Fat, Acid, Heat"]
+}
+
 test "a mistake in the shelves is reported with its line" {
   expect shelves_mistake("A,600,699\nB,700,799") == "none"
   expect shelves_mistake("A,600,699\nB,700,") == `3: "last" is blank`
@@ -80,4 +97,44 @@ test "any cells are read or refused, and never dropped" (rows: List<(Text, Text,
   for (label, title, author) in rows { out.write_row([label, title, author, "in"]) }
   books = read_holdings(header + out.take_text()) catch _ { return }
   expect books.size == rows.size
+}
+
+// The rows of a holdings file. `title` and `status` are what a good one should be read as.
+table GoodRow | text: Str                          | title: Str?   | status: Status {
+  plain       | "641.5 A,Soup,Ann,in"              | "Soup"        | :checked_in
+  lent        | "J 641.5,Bread,,Checked Out"       | "Bread"       | :on_loan
+  quoted      | "FIC A,\"Yes, \"\"No\"\"\",É,lost" | "Yes, \"No\"" | :away
+  two_lines   | "700,\"Art\nNow\",,in"             | "Art Now"     | :checked_in
+  empty       | ""                                 | none          | :away
+  blank_cells | " ,,"                              | none          | :away
+}
+
+table BadRow     | text: Str {
+  no_call_number | ",Soup,,in"
+  only_an_author | ",,Ann,"
+  no_title       | "641,,,in"
+  unknown_status | "641,Soup,,inn"
+  too_few_cells  | "641,Soup,in"
+  too_many_cells | "641,Soup,Ann,in,in"
+  bare_quote     | "641,12\" Pizza,,in"
+  ditto_marks    | "641,Soup,\",in\n642,Stew,\",in"
+}
+
+fn file_of(rows: [GoodRow], ending: Str) -> Text {
+  (header + rows.map(row => "{row.text}\n").join("")).replace("\n", ending)
+}
+
+test "a good file is accepted, with each book in its turn" (rows: List<GoodRow>) {
+  books = read_holdings(file_of(rows, each("\n", "\r\n")))
+  expected = rows.filter(row => row.title is not none)
+  expect books.size == expected.size
+  for at, book in books {
+    expect expected[at].title == book.title[..] and expected[at].status == book.status
+  }
+}
+
+test "the first bad row is reported with its line" (before: List<GoodRow>, after: List<BadRow>) {
+  start = file_of(before, each("\n", "\r\n"))
+  rest = ([each(BadRow.all)] + after).map(row => row.text).join("\n")
+  expect holdings_mistake(start + rest).starts_with("{start.count("\n") + 1}: ")
 }
