@@ -28,7 +28,8 @@
 - Shelves may leave gaps. A book in a gap is listed with no shelf, and is drawn among its nearest
   neighbors. A slip that leads into a gap isn't suggested.
 - A shelf may start where another ends, and the later one then takes over from its first call
-  number. Ranges that overlap further, run backward, start alike or share a name are refused.
+  number for good: with `500` to `599` and `599.5` to `599.6`, 599.7 is in a gap. Ranges that
+  overlap further, run backward, start alike or share a name are refused.
 - If several slips lead to one shelf, it names the likeliest.
 - The first mistake in a file stops the program with exit code 1. An unknown status, a blank title
   and a missing call number are mistakes. A blank author or a blank row isn't. The encoding is

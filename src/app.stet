@@ -19,6 +19,17 @@ pub type App {
   pub readonly listed: Frozen<List<BookId>>,
   pub selected: Size = 0,  // a position in `listed`
 }
+  // Whatever keys were pressed, the list is the one for browsing, or for the search that's shown.
+  claim if @query is some(query) {
+    @listed[..] == @library.search(query)
+  } else {
+    @listed[..] == @library.standing()
+  }
+
+  // The shelves to check are those of the book that's open.
+  claim if @screen is :places(places) {
+    places.suggestions[..] == suggestions.for_book(@library, places.book)
+  }
 
 pub fn App.new(take library: Library) -> App {
   App {

@@ -30,8 +30,10 @@ pub type Library {
   claim every id in 0..@books.size { @homes[id] == @shelves.find(@books[id].call) }
 
 pub fn Library.new(take books: List<Book>, take shelves: Shelves) -> Library {
-  // No book is lost or repeated.
+  // No book is lost or repeated, and copies with one call number keep their order.
   claim is_permutation(result.books, old books)
+  claim keeps_ties(result.books, old books, (a, b) => a.call.is_before(b.call))
+  claim result.shelves == old shelves
 
   prove is_strict_weak_order(books, (a, b) => a.call.is_before(b.call))
   books.sort_with((a, b) => a.call.is_before(b.call))
@@ -43,6 +45,18 @@ pub fn Library.new(take books: List<Book>, take shelves: Shelves) -> Library {
 // The books that should be standing on the shelves now, in order.
 pub fn Library.standing(self) -> List<BookId> {
   claim every id in result { id < @books.size and @books[id].status is :checked_in }
+
+  // No book that's in is left out.
+  claim every id, book in @books {
+    if book.status is :checked_in { result.has(id) }
+  }
+
+  // Each is listed once, in call number order.
+  claim every i in 0..result.size {
+    every j in i + 1..result.size {
+      result[i] < result[j] and not @books[result[j]].call.is_before(@books[result[i]].call)
+    }
+  }
 
   var ids = List<BookId>()
   for id, book in @books {

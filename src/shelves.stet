@@ -17,9 +17,28 @@ pub type Shelves { pub readonly all: List<Shelf> }
     every j in i + 1..@all.size { not @all[j].first.is_before(@all[i].first) }
   }
 
+  // A name tells the librarian which shelf is meant.
+  claim every i in 0..@all.size {
+    every j in i + 1..@all.size { @all[i].name != @all[j].name }
+  }
+
+  // None is backward, and none starts before the one ahead of it ends.
+  claim every shelf in @all { shelf.covers(shelf.first) }
+  claim every i in 1..@all.size {
+    @all[i - 1].first.is_before(@all[i].first) and not @all[i].first.is_before(@all[i - 1].last)
+  }
+
 pub fn Shelves.new(take all: List<Shelf>) -> Shelves {
+  // No shelf is lost or repeated.
+  claim if succeeds { is_permutation(result.all, old all) }
+
   var named = Map<Text, Shelf>()
-  for shelf in all {
+  for at, shelf in all {
+    invariant every i in 0..at { named.has(all[i].name) }
+    invariant every i in 0..at {
+      every j in i + 1..at { all[i].name != all[j].name }
+    }
+
     if not shelf.covers(shelf.first) { fail Conflict.backward(shelf) }
     if named.get(shelf.name) is some(earlier) { fail Conflict.same_name(earlier, shelf) }
     named[shelf.name] = shelf
@@ -27,6 +46,10 @@ pub fn Shelves.new(take all: List<Shelf>) -> Shelves {
 
   prove is_strict_weak_order(all, (a, b) => a.first.is_before(b.first))
   all.sort_with((a, b) => a.first.is_before(b.first))
+  prove every i in 0..all.size {
+    every j in i + 1..all.size { all[i].name != all[j].name }
+  }
+
   for at in 1..all.size {
     if overlaps(all[at - 1], all[at]) { fail Conflict.overlap(all[at - 1], all[at]) }
   }
@@ -42,9 +65,19 @@ fn overlaps(shelf: Shelf, next: Shelf) -> Bool {
 // Returns the position of the last shelf that starts at or before `call`, if that one covers it.
 pub fn Shelves.find(self, call: CallNumber) -> Size? {
   claim if result is some(at) { at < @all.size and @all[at].covers(call) }
+  claim if result is some(at) {
+    every later in @all[at + 1..] { call.is_before(later.first) }
+  }
+
   claim every at in 0..@all.size {
     if @all[at].covers(call) and (at + 1 == @all.size or call.is_before(@all[at + 1].first)) {
       result == at
+    }
+  }
+
+  prove every i in 0..@all.size {
+    every j in i + 1..@all.size {
+      if call.is_before(@all[i].first) { call.is_before(@all[j].first) }
     }
   }
 

@@ -31,6 +31,11 @@ test "where two ranges meet, the later shelf takes over" {
   expect shelf_for("641.5 ABE", ["600-641.5", "641.5 M-699"]) == "600-641.5"
 }
 
+test "a shelf doesn't resume after a later one has taken over" {
+  expect shelf_for("599.4", ["500-599", "599.5-599.6"]) == "500-599"
+  expect shelf_for("599.7", ["500-599", "599.5-599.6"]) == "none"
+}
+
 test "ranges that can't be right are refused" {
   expect shelves_of(["641.6-641.59"]) fails :backward(_)
   expect shelves_of(["600-650", "640-699"]) fails :overlap(_, _)
