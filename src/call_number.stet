@@ -137,3 +137,9 @@ pub proof fn order_is_consistent(a: CallNumber, b: CallNumber, c: CallNumber) {
   claim not (a.is_before(b) and b.is_before(a))
   claim if a.is_before(c) { a.is_before(b) or b.is_before(c) }
 }
+
+// The call numbers that begin with `start` stand together, straight after it.
+pub proof fn beginnings_stand_together(start: CallNumber, between: CallNumber, end: CallNumber) {
+  require start.is_before(between), not end.is_before(between), end.begins_with(start)
+  claim between.begins_with(start)
+}

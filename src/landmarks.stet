@@ -9,6 +9,8 @@ pub data Spot { shelf: Size?, gap: Size }
 pub data Landmarks { left: List<BookId>, right: List<BookId> }
 
 pub fn proper_spot(library: Library, id: BookId) -> Spot {
+  claim result.shelf == library.shelves.find(library.books[id].call)
+
   Spot { shelf: library.homes[id], gap: id }
 }
 
@@ -26,6 +28,17 @@ pub fn around(library: Library, spot: Spot, sought: BookId) -> Landmarks {
   Landmarks {
     left: between(library, spot.shelf, sought, 0, spot.gap),
     right: between(library, spot.shelf, sought, spot.gap, library.books.size),
+  }
+}
+
+// Nobody is told to look for a book on the wrong side of a landmark.
+pub proof fn neighbors_are_on_their_own_sides(library: Library, id: BookId) {
+  require id < library.books.size
+
+  spec call = library.books[id].call
+  claim if around(library, proper_spot(library, id), id) returns near {
+    near.left.all(other => not call.is_before(library.books[other].call))
+      and near.right.all(other => not library.books[other].call.is_before(call))
   }
 }
 

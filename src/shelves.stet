@@ -85,6 +85,21 @@ pub fn Shelves.find(self, call: CallNumber) -> Size? {
   if started > 0 and @all[started - 1].covers(call) { started - 1 } else { none }
 }
 
+// A shelf has no holes: whatever stands between two of its books belongs on it too.
+pub proof fn shelf_has_no_holes(
+  shelves: Shelves,
+  a: CallNumber,
+  b: CallNumber,
+  c: CallNumber,
+  at: Size,
+) {
+  require not b.is_before(a), not c.is_before(b), shelves.find(a) == at, shelves.find(c) == at
+  claim shelves.find(b) == at
+
+  last = shelves.all[at].last
+  if last.is_before(b) { call_number.beginnings_stand_together(last, b, c) }
+}
+
 // Whether some shelf's range starts or ends in a collection with this prefix, such as J or FIC.
 pub fn Shelves.has_prefix(self, word: Str) -> Bool {
   @all.any(shelf => shelf.first.parts[0].letters == word or shelf.last.parts[0].letters == word)

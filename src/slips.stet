@@ -22,8 +22,15 @@ pub data Slip { kind: Kind, filed_as: CallNumber }
 // A wrong spelling of the word at position `at` in a call number. It's empty if it was overlooked.
 data Misreading { kind: Kind, at: Size, word: Text }
 
-// Returns the likeliest first.
+pub spec fn are_likeliest_first(slips: [Slip]) -> Bool {
+  every i in 0..slips.size {
+    every j in 0..i { Int(slips[j].kind) <= Int(slips[i].kind) }
+  }
+}
+
 pub fn for_book(library: Library, id: BookId) -> List<Slip> {
+  claim are_likeliest_first(result)
+
   call = library.books[id].call
   words = call.words()
   start = prefix_size(call, library.shelves)
