@@ -1,7 +1,7 @@
 // The slips that a shelver could make with one book, and how each would have them file it.
-import unicode
 import ./call_number { CallNumber }
 import ./library { Book, BookId, Library }
+import ./misreadings { Spelling }
 import ./shelves { Shelves }
 
 // From the likeliest to the least likely. `outcome` goes before the slip's `filed_as`.
@@ -37,15 +37,24 @@ pub fn for_book(library: Library, id: BookId) -> List<Slip> {
   has_number = call.parts[start].is_number()
   author_at = if has_number { start + 1 } else { start }
 
-  var misreadings = List<Misreading>()
+  var found = List<Misreading>()
   for at in 0..start {
-    misreadings.push(Misreading { kind: :overlooked_prefix, at, word: "" })
+    found.push(Misreading { kind: :overlooked_prefix, at, word: "" })
   }
 
-  if has_number { misreadings += of_number(words[start], start) }
-  if words.get(author_at) is some(author) { misreadings += of_author(author, author_at) }
+  if has_number {
+    number = words[start].char_list()
+    found += of_word(:swapped_digits, start, misreadings.swapped_digits(number))
+    found += of_word(:ignored_decimals, start, misreadings.ignored_decimals(number))
+    found += of_word(:skipped_digit, start, misreadings.skipped_digits(number))
+    found += of_word(:look_alike_digit, start, misreadings.look_alike_digits(number))
+  }
 
-  var slips = misreadings.filter_map(misreading => apply(misreading, words))
+  if words.get(author_at) is some(author) {
+    found += of_word(:swapped_letters, author_at, misreadings.swapped_letters(author.char_list()))
+  }
+
+  var slips = found.filter_map(misreading => apply(misreading, words))
   if has_number { slips += missed_points(library.books, call, start) }
   slips.sorted_by(slip => Int(slip.kind))
 }
@@ -68,76 +77,8 @@ fn is_dewey(words: [Text], at: Size) -> Bool {
   at == 0 or (words[at].cut('.').0.size == 3 and words[at - 1] is not "V" | "VOL")
 }
 
-// Of two slips of one kind, the one later in the number comes first, since it's harder to notice.
-fn of_number(number: Str, at: Size) -> List<Misreading> {
-  point = number.find_or_end('.')
-  digits = number.replace(".", "").char_list()
-  var found = List<Misreading>()
-  if point < digits.size {
-    found.push(Misreading { kind: :ignored_decimals, at, word: number[..point] })
-  }
-
-  for place, digit in reverse digits {
-    if place > 0 and digits[place - 1] != digit {
-      found.push(Misreading {
-        kind: :swapped_digits,
-        at,
-        word: with_point(swapped(digits, place), point),
-      })
-    }
-
-    (before, after) = (digits[..place], digits[place + 1..])
-    if place >= point {
-      found.push(Misreading { kind: :skipped_digit, at, word: with_point(before + after, point) })
-    }
-
-    for other in look_alikes(digit).chars {
-      found.push(Misreading {
-        kind: :look_alike_digit,
-        at,
-        word: with_point(before + [other] + after, point),
-      })
-    }
-  }
-
-  found
-}
-
-table look_alikes(digit: Char) -> Str {
-  '0'  => "8"
-  '1'  => "7"
-  '3'  => "8"
-  '5'  => "6"
-  '6'  => "58"
-  '7'  => "1"
-  '8'  => "036"
-  else => ""
-}
-
-// A swap beyond the first three letters seldom moves a book to another shelf.
-fn of_author(author: Str, at: Size) -> List<Misreading> {
-  chars = author.char_list()
-  var found = List<Misreading>()
-  for place in reverse 1..min(chars.size, 3) {
-    (first, second) = (chars[place - 1], chars[place])
-    if first != second and unicode.is_letter(first) and unicode.is_letter(second) {
-      found.push(Misreading { kind: :swapped_letters, at, word: text_of(swapped(chars, place)) })
-    }
-  }
-
-  found
-}
-
-// Swaps the character at `place` with the one before it.
-fn swapped(chars: [Char], place: Size) -> List<Char> {
-  var changed = copy chars
-  changed.swap(place - 1, place)
-  changed
-}
-
-fn with_point(digits: [Char], point: Size) -> Text {
-  if point == digits.size { return text_of(digits) }
-  "{text_of(digits[..point])}.{text_of(digits[point..])}"
+fn of_word(kind: Kind, at: Size, spellings: [Spelling]) -> List<Misreading> {
+  spellings.map(spelling => Misreading { kind, at, word: text_of(spelling) })
 }
 
 fn text_of(chars: [Char]) -> Text { chars.map(char => "{char}").join("") }
