@@ -20,7 +20,7 @@ pub table Kind       | title: Str             | outcome: Str {
 pub data Slip { kind: Kind, filed_as: CallNumber }
 
 // A wrong spelling of the word at position `at` in a call number. It's empty if it was overlooked.
-data Misreading { kind: Kind, at: Size, word: Text }
+data Misreading { kind: Kind, at: Size, word: Spelling }
 
 pub spec fn are_likeliest_first(slips: [Slip]) -> Bool {
   every i in 0..slips.size {
@@ -28,18 +28,67 @@ pub spec fn are_likeliest_first(slips: [Slip]) -> Bool {
   }
 }
 
+// A book that's named as a neighbor is one that's in.
+pub spec fn has_no_absent_neighbor(slip: Slip, books: [Book]) -> Bool {
+  slip.kind is not :missed_point_late | :missed_point_early
+    or any book in books { book.call == slip.filed_as and book.status is :checked_in }
+}
+
 pub fn for_book(library: Library, id: BookId) -> List<Slip> {
+  spec own = library.books[id].call
+  spec own_words = own.words()
+  spec prefixes = prefix_size(own, library.shelves)
+  spec is_numbered = own.parts[prefixes].is_number()
   claim are_likeliest_first(result)
+
+  // Each slip is the book's own call number with one word misread in the way that it names, or else
+  // a missed decimal point. None of either sort is left out.
+  claim every slip: Slip {
+    result.has(slip)
+      == ((any misreading: Misreading {
+        is_one_slip(misreading, own_words, prefixes, is_numbered)
+          and apply(misreading, own_words) == slip
+      }) or (is_numbered and is_missed_point(slip, library.books, own, prefixes)))
+  }
+
+  claim every slip in result { has_no_absent_neighbor(slip, library.books) }
 
   call = library.books[id].call
   words = call.words()
   start = prefix_size(call, library.shelves)
   has_number = call.parts[start].is_number()
-  author_at = if has_number { start + 1 } else { start }
+  var slips = all_misreadings(words, start, has_number).filter_map(found => apply(found, words))
+  if has_number { slips += missed_points(library.books, call, start) }
+  slips.sorted_by(slip => Int(slip.kind))
+}
+
+// The words are `start` prefixes, then perhaps a number, and then the author.
+spec fn is_one_slip(misreading: Misreading, words: [Text], start: Int, has_number: Bool) -> Bool {
+  at = misreading.at
+  if at >= words.size { return false }
+  (right, wrong) = (words[at].chars.remaining(), misreading.word)
+  is_number = has_number and at == start
+  is_author = at == if has_number { start + 1 } else { start }
+  match misreading.kind {
+    :overlooked_prefix => at < start and wrong.size == 0
+    :swapped_digits => is_number and misreadings.is_digit_swap(right, wrong)
+    :ignored_decimals => is_number and misreadings.is_without_decimals(right, wrong)
+    :skipped_digit => is_number and misreadings.is_digit_skip(right, wrong)
+    :look_alike_digit => is_number and misreadings.is_look_alike(right, wrong)
+    :swapped_letters => is_author and misreadings.is_letter_swap(right, wrong)
+    :missed_point_late | :missed_point_early => false
+  }
+}
+
+fn all_misreadings(words: [Text], start: Size, has_number: Bool) -> List<Misreading> {
+  require start < words.size
+  claim every misreading: Misreading {
+    result.has(misreading) == is_one_slip(misreading, words, start, has_number)
+  }
 
   var found = List<Misreading>()
   for at in 0..start {
-    found.push(Misreading { kind: :overlooked_prefix, at, word: "" })
+    found.push(Misreading { kind: :overlooked_prefix, at, word: [] })
   }
 
   if has_number {
@@ -50,19 +99,27 @@ pub fn for_book(library: Library, id: BookId) -> List<Slip> {
     found += of_word(:look_alike_digit, start, misreadings.look_alike_digits(number))
   }
 
+  author_at = if has_number { start + 1 } else { start }
   if words.get(author_at) is some(author) {
     found += of_word(:swapped_letters, author_at, misreadings.swapped_letters(author.char_list()))
   }
 
-  var slips = found.filter_map(misreading => apply(misreading, words))
-  if has_number { slips += missed_points(library.books, call, start) }
-  slips.sorted_by(slip => Int(slip.kind))
+  found
+}
+
+fn of_word(kind: Kind, at: Size, spellings: [Spelling]) -> List<Misreading> {
+  claim every found: Misreading {
+    result.has(found) == (found.kind == kind and found.at == at and spellings.has(found.word))
+  }
+
+  spellings.map(word => Misreading { kind, at, word })
 }
 
 // How many words name the collection. That's all those before a Dewey number. Without one, only the
 // shelves can tell the collection in "J FIC DAHL" from the author in "FIC LE GUIN".
 fn prefix_size(call: CallNumber, shelves: Shelves) -> Size {
   claim result < call.parts.size
+  claim every part in call.parts[..result] { not part.is_number() }
 
   if call.parts.find_where(part => part.is_number()) is some(at) and is_dewey(call.words(), at) {
     return at
@@ -77,42 +134,99 @@ fn is_dewey(words: [Text], at: Size) -> Bool {
   at == 0 or (words[at].cut('.').0.size == 3 and words[at - 1] is not "V" | "VOL")
 }
 
-fn of_word(kind: Kind, at: Size, spellings: [Spelling]) -> List<Misreading> {
-  spellings.map(spelling => Misreading { kind, at, word: text_of(spelling) })
-}
-
-fn text_of(chars: [Char]) -> Text { chars.map(char => "{char}").join("") }
-
 // Returns none if the slip makes a number too large to be a call number.
 fn apply(misreading: Misreading, words: [Text]) -> Slip? {
+  claim if result is some(slip) { slip.kind == misreading.kind }
+  claim result?.filed_as == CallNumber.read(misread_words(misreading, words).join(" "))
+
+  label = misread_words(misreading, words).join(" ")
+  Slip { kind: misreading.kind, filed_as: try CallNumber.read(label) }
+}
+
+fn misread_words(misreading: Misreading, words: [Text]) -> List<Text> {
+  spec at = misreading.at
+  require misreading.at < words.size
+
+  // The other words stay as they are.
+  claim if misreading.word.is_empty() {
+    result == words.without(at)
+  } else {
+    result == words.with_item_at(at, result[at]) and result[at].char_list() == misreading.word
+  }
+
   var misread = copy words
-  misread[misreading.at] = misreading.word
-  misread.retain(word => not word.is_empty())
-  Slip { kind: misreading.kind, filed_as: try CallNumber.read(misread.join(" ")) }
+  if misreading.word.is_empty() {
+    misread.remove(misreading.at)
+  } else {
+    misread[misreading.at] = text_of(misreading.word)
+  }
+
+  misread
+}
+
+fn text_of(chars: [Char]) -> Text {
+  claim result.chars.remaining() == chars
+
+  var text = ""
+  for at, char in chars {
+    invariant text.chars.remaining() == chars[..at]
+
+    text.push_char(char)
+  }
+
+  text
 }
 
 // A shelver who takes the digits after the point for a whole number sees .5945 as more than .86.
 // Coming from the right, they put the book after the first one that seems smaller, and coming from
-// the left, before the first one that seems larger. `at` is the number's position in `call`.
+// the left, before the first one that seems larger. It's a slip if that book is on the wrong side.
+// `at` is the number's position in `call`.
+spec fn is_missed_point(slip: Slip, books: [Book], call: CallNumber, at: Size) -> Bool {
+  any id, book in books {
+    book.call == slip.filed_as and match slip.kind {
+      :missed_point_late => call.is_before(book.call)
+        and stops_from_right(book, call, at)
+        and every later in id + 1..books.size { not stops_from_right(books[later], call, at) }
+      :missed_point_early => book.call.is_before(call)
+        and stops_from_left(book, call, at)
+        and every earlier in 0..id { not stops_from_left(books[earlier], call, at) }
+      else => false
+    }
+  }
+}
+
 fn missed_points(books: [Book], call: CallNumber, at: Size) -> List<Slip> {
+  claim every slip: Slip { result.has(slip) == is_missed_point(slip, books, call, at) }
+
   // The book that's named as a neighbor is one that's in.
   claim every slip in result {
     any book in books { book.call == slip.filed_as and book.status is :checked_in }
   }
 
-  peers = books.filter(book => book.status is :checked_in and agree_to_point(book.call, call, at))
   var slips = List<Slip>()
-  if peers.last_where(book => seems_smaller(book.call, call, at)) is some(last)
-      and call.is_before(last.call) {
-    slips.push(Slip { kind: :missed_point_late, filed_as: last.call })
+  if books.find_last_where(book => stops_from_right(book, call, at)) is some(last)
+      and call.is_before(books[last].call) {
+    slips.push(Slip { kind: :missed_point_late, filed_as: books[last].call })
   }
 
-  if peers.first_where(book => seems_smaller(call, book.call, at)) is some(first)
-      and first.call.is_before(call) {
-    slips.push(Slip { kind: :missed_point_early, filed_as: first.call })
+  if books.find_where(book => stops_from_left(book, call, at)) is some(first)
+      and books[first].call.is_before(call) {
+    slips.push(Slip { kind: :missed_point_early, filed_as: books[first].call })
   }
 
   slips
+}
+
+fn stops_from_right(book: Book, call: CallNumber, at: Size) -> Bool {
+  book.status is :checked_in
+    and agree_to_point(book.call, call, at)
+    and seems_smaller(book.call, call, at)
+}
+
+fn stops_from_left(book: Book, call: CallNumber, at: Size) -> Bool {
+  book.status is :checked_in
+    and agree_to_point(book.call, call, at)
+    and seems_smaller(call, book.call, at)
 }
 
 fn agree_to_point(other: CallNumber, call: CallNumber, at: Size) -> Bool {

@@ -30,6 +30,8 @@ pub fn for_book(library: Library, id: BookId) -> List<Suggestion> {
     }
   }
 
+  claim every found in result { slips.has_no_absent_neighbor(found.slip, library.books) }
+
   // The likeliest shelves come first.
   claim every i in 0..result.size {
     every j in 0..i { Int(result[j].slip.kind) <= Int(result[i].slip.kind) }
