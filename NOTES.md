@@ -30,6 +30,9 @@
 - A shelf may start where another ends, and the later one then takes over from its first call
   number for good: with `500` to `599` and `599.5` to `599.6`, 599.7 is in a gap. Ranges that
   overlap further, run backward, start alike or share a name are refused.
+- The words before a Dewey number are prefixes. Without one, the shelves decide: a word is a prefix
+  if the first or last call number of a range starts with it, or if both ends of a range go on from
+  it, as `J E A` and `J E Z` do from `J E`. The next word is the author.
 - If several slips lead to one shelf, it names the likeliest.
 - The first mistake in a file stops the program with exit code 1. An unknown status, a blank title
   and a missing call number are mistakes. A blank author or a blank row isn't. The encoding is

@@ -1,5 +1,5 @@
 // The shelves, and which one a call number belongs on.
-import ./call_number { CallNumber }
+import ./call_number { CallNumber, Part }
 
 // `line` is where the shelf is in its file.
 pub data Shelf { name: Text, first: CallNumber, last: CallNumber, line: Size }
@@ -103,4 +103,13 @@ pub proof fn shelf_has_no_holes(
 // Whether some shelf's range starts or ends in a collection with this prefix, such as J or FIC.
 pub fn Shelves.has_prefix(self, word: Str) -> Bool {
   @all.any(shelf => shelf.first.parts[0].letters == word or shelf.last.parts[0].letters == word)
+}
+
+// Whether both ends of some shelf's range go on from these words, as J E A and J E Z do from J E.
+pub fn Shelves.has_collection(self, words: [Part]) -> Bool {
+  @all.any(shelf => goes_on_from(shelf.first, words) and goes_on_from(shelf.last, words))
+}
+
+fn goes_on_from(call: CallNumber, words: [Part]) -> Bool {
+  call.parts.size > words.size and call.parts.starts_with(words)
 }

@@ -125,8 +125,13 @@ fn prefix_size(call: CallNumber, shelves: Shelves) -> Size {
     return at
   }
 
-  call.parts.find_where(part => part.is_number() or not shelves.has_prefix(part.letters))
-    else call.parts.size - 1
+  last = call.parts.size - 1
+  for at, part in call.parts[..last] {
+    is_prefix = shelves.has_prefix(part.letters) or shelves.has_collection(call.parts[..at + 1])
+    if part.is_number() or not is_prefix { return at }
+  }
+
+  last
 }
 
 // A number is a volume or a year unless it comes first, or has three digits and doesn't follow V.

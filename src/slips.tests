@@ -62,6 +62,21 @@ test "letters are swapped in the author's name, and not in the prefix" {
   expect filed_as(:swapped_letters, ["813 S54"]).is_empty()
 }
 
+test "a collection within another is a prefix, though no shelf starts with its name" {
+  library = library_of(["J E SEUSS"], ["J E A-J E K", "J E L-J E Z"])
+  expect for_book(library, 0).map(slip => "{slip.kind} {slip.filed_as.label}") == [
+    "overlooked_prefix E SEUSS",
+    "overlooked_prefix J SEUSS",
+    "swapped_letters J E SUESS",
+    "swapped_letters J E ESUSS",
+  ]
+}
+
+test "an author's name isn't a prefix just because a shelf starts within it" {
+  library = library_of(["FIC LE GUIN"], ["FIC A-FIC LE CARRE", "FIC LE GUIN-FIC Z"])
+  expect for_book(library, 0).map(slip => slip.filed_as.label) == ["LE GUIN", "FIC EL GUIN"]
+}
+
 test "any call number has its slips, likeliest first" (label: Text) {
   if CallNumber.read(label) is none { return }
   slips = for_book(library_of([label], ranges), 0)
