@@ -1,4 +1,5 @@
 import ./helpers { library_of }
+import ./model { Holdings, Place, Sides }
 import ./slips { Kind }
 
 fn first_book(library: Library, labels: [Str]) -> BookId {
@@ -106,5 +107,30 @@ test "the suggestions agree with a model" (books: List<ModelBook>) {
     expect found.size == expected.size
     expect Map.of(found, one => (Int(one.shelf), one.slip.kind)) == expected
     expect found.map(one => Int(one.slip.kind)).is_sorted()
+  }
+}
+
+fn sides_of(library: Library, spot: Spot, id: BookId) -> Sides {
+  near = landmarks.around(library, spot, id)
+  Sides {
+    left: near.left.map(other => library.books[other].title),
+    right: near.right.map(other => library.books[other].title),
+  }
+}
+
+test "each book's places and landmarks agree with a model of a whole library" (holdings: Holdings) {
+  (library, copies) = (model.real_library(holdings), model.in_shelf_order(holdings))
+  expect library.books.map(book => book.title) == copies.map(one => one.title)
+  for id, sought in copies {
+    expect sides_of(library, landmarks.proper_spot(library, id), id)
+      == model.proper_sides(copies, sought)
+    places = for_book(library, id).map(found => Place {
+      shelf: library.shelves.all[found.shelf].name,
+      kind: found.slip.kind,
+      filed_as: found.slip.filed_as.label,
+      sides: sides_of(library, found.spot(library), id),
+    })
+
+    expect places == model.places(copies, sought)
   }
 }
