@@ -34,37 +34,131 @@ pub fn draw(
   frame.put(0, board, "▀".repeat(frame.columns), wood)
   frame.put((frame.columns - tui.display_width(caption)) / 2, board + 1, caption, look.style)
 
-  book = library.books[sought]
-  start = (frame.columns - width_of(book)) / 2
-  draw_spine(edit frame, book, look, start, board)
-  draw_side(edit frame, library, near.left.reversed(), :left, start - 1, board)
-  draw_side(edit frame, library, near.right, :right, start + width_of(book), board)
-}
-
-table Side | step: Int {
-  left     | -1
-  right    | 1
-}
-
-// Works outward from `first_free`, the column next to the sought book.
-fn draw_side(
-  edit frame: Frame,
-  library: Library,
-  ids: [BookId],
-  side: Side,
-  first_free: Int,
-  board: Int,
-) {
-  var free = first_free
-  for id in ids {
-    book = library.books[id]
-    beyond = free + side.step * width_of(book)
-    if not 0 <= beyond < frame.columns { return frame.put(free, board - 1, "…", Style {}) }
-    draw_spine(edit frame, book, :landmark, min(free, beyond + 1), board)
-    free = beyond
+  picture = lay_out(library, sought, near, frame.columns)
+  for at, spine in picture.spines {
+    spine_look = if at == picture.sought_at { look } else { :landmark }
+    draw_spine(edit frame, library.books[spine.id], spine_look, spine.start, board)
   }
 
-  for row in board - usual_height..board { frame.put(free, row, "█", wood) }
+  draw_end(edit frame, picture.has_more_left, picture.spines[0].start - 1, board)
+  draw_end(edit frame, picture.has_more_right, picture.spines[picture.spines.size - 1].end, board)
+}
+
+// A book that takes the columns from `start` up to `end`.
+data Spine { id: BookId, start: Int, end: Int }
+
+// The spines are from left to right.
+data Picture { spines: List<Spine>, sought_at: Size, has_more_left: Bool, has_more_right: Bool }
+
+// Leaves a column free at each edge, for `draw_end`.
+fn lay_out(library: Library, sought: BookId, near: Landmarks, columns: Size) -> Picture {
+  spec shown = result.spines
+  spec left_out = near.left.size - result.sought_at
+  spec shown_right = shown.size - result.sought_at - 1
+
+  // The sought book is between its nearest landmarks, in order, with none skipped.
+  claim 0 <= left_out and 0 <= shown_right <= near.right.size
+  claim shown.map(spine => spine.id) == near.left[left_out..] + [sought] + near.right[..shown_right]
+
+  // It's in the middle, over the caption.
+  claim (shown[result.sought_at].start + shown[result.sought_at].end - columns).abs() <= 1
+
+  // They stand side by side, so that none hides another, and each landmark is wholly on the screen.
+  claim every spine in shown { spine.end == spine.start + width_of(library.books[spine.id]) }
+  claim every i in 1..shown.size { shown[i].start == shown[i - 1].end }
+  claim result.sought_at == 0 or shown[0].start >= 1
+  claim shown_right == 0 or shown[shown.size - 1].end < columns
+
+  // A side is cut short only if the next landmark doesn't fit, and then it says that there are
+  // more.
+  claim result.has_more_left == (left_out > 0)
+  claim result.has_more_right == (shown_right < near.right.size)
+  claim if result.has_more_left {
+    shown[0].start <= width_of(library.books[near.left[left_out - 1]])
+  }
+
+  claim if result.has_more_right {
+    shown[shown.size - 1].end + width_of(library.books[near.right[shown_right]]) >= columns
+  }
+
+  width = width_of(library.books[sought])
+  middle = Spine { id: sought, start: (columns - width) / 2, end: (columns - width) / 2 + width }
+  left = fit_left(library, near.left, middle.start)
+  right = fit_right(library, near.right, middle.end, columns)
+  Picture {
+    spines: left + [middle] + right,
+    sought_at: left.size,
+    has_more_left: left.size < near.left.size,
+    has_more_right: right.size < near.right.size,
+  }
+}
+
+// As many of the last of `ids` as fit before the column `end`.
+fn fit_left(library: Library, ids: [BookId], end: Int) -> List<Spine> {
+  claim result.size <= ids.size and is_row(result, library, ids[ids.size - result.size..])
+  spec edge = if result.size == 0 { end } else { result[0].start }
+  claim if result.size > 0 { edge >= 1 and result[result.size - 1].end == end }
+  claim if result.size < ids.size {
+    edge <= width_of(library.books[ids[ids.size - result.size - 1]])
+  }
+
+  var row = List<Spine>(), free = end
+  for at, id in reverse ids {
+    invariant row.size == ids.size - at and is_row(row, library, ids[at..])
+    invariant if row.size == 0 {
+      free == end
+    } else {
+      free == row[0].start and free >= 1 and row[row.size - 1].end == end
+    }
+
+    start = free - width_of(library.books[id])
+    if start < 1 { break }
+    row.insert(0, Spine { id, start, end: free })
+    free = start
+  }
+
+  row
+}
+
+// As many of the first of `ids` as fit from the column `start` on.
+fn fit_right(library: Library, ids: [BookId], start: Int, columns: Size) -> List<Spine> {
+  claim result.size <= ids.size and is_row(result, library, ids[..result.size])
+  spec edge = if result.size == 0 { start } else { result[result.size - 1].end }
+  claim if result.size > 0 { edge < columns and result[0].start == start }
+  claim if result.size < ids.size { edge + width_of(library.books[ids[result.size]]) >= columns }
+
+  var row = List<Spine>(), free = start
+  for at, id in ids {
+    invariant row.size == at and is_row(row, library, ids[..at])
+    invariant if at == 0 {
+      free == start
+    } else {
+      free == row[at - 1].end and free < columns and row[0].start == start
+    }
+
+    end = free + width_of(library.books[id])
+    if end >= columns { break }
+    row.push(Spine { id, start: free, end })
+    free = end
+  }
+
+  row
+}
+
+// Whether these are the spines of `ids`, side by side.
+spec fn is_row(row: [Spine], library: Library, ids: [BookId]) -> Bool {
+  row.size == ids.size
+    and (every i, spine in row {
+      spine.id == ids[i]
+        and spine.id < library.books.size
+        and spine.end == spine.start + width_of(library.books[spine.id])
+    })
+    and (every i in 1..row.size { row[i].start == row[i - 1].end })
+}
+
+fn draw_end(edit frame: Frame, has_more: Bool, column: Int, board: Int) {
+  if has_more { return frame.put(column, board - 1, "…", Style {}) }
+  for row in board - usual_height..board { frame.put(column, row, "█", wood) }
 }
 
 fn draw_spine(edit frame: Frame, book: Book, look: Look, column: Int, board: Int) {

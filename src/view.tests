@@ -1,6 +1,7 @@
 // A Session runs the view with no terminal.
 import ./helpers { library_of, sample_library }
 import ./library { Book }
+import ./model { Holdings, Sides }
 
 const down = "\x1b[B"
 const right = "\x1b[C"
@@ -135,6 +136,67 @@ test "no book on loan is ever drawn beside the one that's sought" (
   crowded = Library.new(books, shelves)
   for keys in ["", "/sought\r", "/sought\r\r", "/sought\r\r{down}", "/sought\r\r{down}{down}"] {
     expect not frame_after(crowded, keys).text().contains("LENT")
+  }
+}
+
+// Reads a picture from left to right: each spine's title, with _ for the sought book's, and the
+// mark at each end. A model's titles are b and two digits, and its pictures are nine rows high.
+fn picture_in(frame: tui.Frame, sought: Str) -> List<Text> {
+  rows = frame.text().lines()
+  board = rows.find_where(row => row.contains("▀")) else panic("there's a shelf")
+  var found = Map<Int, Text>()
+  for row in rows[board - 9..board] {
+    chars = row.char_list()
+    for column, char in chars {
+      if char is '…' | '█' { found[column] = "{char}" }
+      if char == 'b' {
+        title = "b{chars[column + 1]}{chars[column + 2]}"
+        is_marked = chars[..column].last_where(edge => edge != ' ') is some('║' | '╎')
+        expect is_marked == (title == sought)
+        found[column] = if is_marked { "_" } else { title }
+      }
+    }
+  }
+
+  found.entry_list().sorted_by(entry => entry.key).map(entry => entry.value)
+}
+
+// A model's spines take 8 to 10 columns. So `room` columns hold at least this many on each side.
+fn expect_picture(picture: [Text], sides: Sides, room: Size) {
+  fewest = (room - 14) / 20
+  at = picture.find_where(title => title == "_") else panic("the sought book is drawn")
+  (before, after) = (picture[1..at], picture[at + 1..picture.size - 1])
+  expect sides.left.ends_with(before) and before.size >= min(sides.left.size, fewest)
+  expect sides.right.starts_with(after) and after.size >= min(sides.right.size, fewest)
+  expect picture[0] == if before.size < sides.left.size { "…" } else { "█" }
+  expect picture[picture.size - 1] == if after.size < sides.right.size { "…" } else { "█" }
+}
+
+test "browsing lists the model's books that are in" (holdings: Holdings) {
+  below_heading = rows_after(model.real_library(holdings), "")[4..].join(" ")
+  titles = below_heading.words().filter(word => word.starts_with("b")).map(word => "{word}")
+  standing = model.in_shelf_order(holdings).filter(one => one.status is :checked_in)
+  expect titles == standing.map(one => one.title)
+}
+
+type Columns = Int where 20 <= it <= 100
+
+test "every picture has the model's nearest landmarks" (
+  holdings: Holdings,
+  choice: u8,
+  columns: Columns,
+) {
+  copies = model.in_shelf_order(holdings)
+  var app = App.new(model.real_library(holdings)), session = ui.Session.new((columns, 40))
+  if copies.is_empty() { return }
+
+  sought = copies[choice % copies.size]
+  session.send_keys("/{sought.title}\r", uses_alt: false)
+  picture = picture_in(render(edit session, edit app), sought.title)
+  expect_picture(picture, model.proper_sides(copies, sought), columns)
+  for at, place in model.places(copies, sought) {
+    session.send_keys(if at == 0 { "\r" } else { down }, uses_alt: false)
+    expect_picture(picture_in(render(edit session, edit app), sought.title), place.sides, columns)
   }
 }
 
