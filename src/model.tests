@@ -9,6 +9,7 @@ table Class | prefixes: Str | whole: Text {
   cooking   | ""            | "641"
   medicine  | ""            | "614"
   junior    | "J"           | "641"
+  reference | "REF"         | "641"
   fiction   | "FIC"         | ""
   j_fiction | "J FIC"       | ""
   easy      | "J E"         | ""
@@ -39,7 +40,7 @@ fn Label.key(self) -> Text {
 fn spaced(words: [Text]) -> Text { words.filter(word => not word.is_empty()).join(" ") }
 
 // Each shelf's name and range, then its first key and the first that's beyond it. There are gaps.
-const shelves: [(Str, Str, Str); 14] = [
+const shelves: [(Str, Str, Str); 16] = [
   ("400-599", "400", "600"),
   ("600-614.5", "600", "6146"),
   ("614.6-619", "6146", "620"),
@@ -54,6 +55,8 @@ const shelves: [(Str, Str, Str); 14] = [
   ("J E A-J E MA", "J E A", "J E MB"),
   ("J E MM-J E Z", "J E MM", "J F"),
   ("J FIC A-J FIC M", "J FIC A", "J FIC N"),
+  ("REF 600-REF 641.1", "REF 600", "REF 6412"),
+  ("REF 641.5-REF 999", "REF 6415", "REF A"),
 ]
 
 fn Label.shelf(self) -> Size? {

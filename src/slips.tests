@@ -39,6 +39,7 @@ test "to someone who misses the decimal point, a zero at the end counts" {
 
 test "a missed decimal point goes by the books that are in, in the same collection" {
   expect filed_as(:missed_point_late, ["641.5945", "641.6", "641.86*", "J 641.9"]) == ["641.6"]
+  expect filed_as(:missed_point_late, ["J 641.5945", "J 641.6", "REF 641.9"]) == ["J 641.6"]
 }
 
 test "a missed decimal point is no slip where it gives the right order" {
