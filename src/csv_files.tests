@@ -24,6 +24,17 @@ test "each status is read" {
   expect books.map(book => book.status) == [:checked_in, :on_loan, :away, :checked_in]
 }
 
+test "every word for a status means what README.md says" {
+  (words, status) = each(
+    ("in|available|checked in|on shelf", Status.checked_in),
+    ("on loan|out|checked out|overdue", Status.on_loan),
+    ("away|missing|lost|in transit|on hold|repair", Status.away),
+  )
+  for word in words.split('|') {
+    expect read_holdings("{header}1,A,,{word}")[0].status == status
+  }
+}
+
 test "a mistake in the holdings is reported with its line" {
   expect holdings_mistake("") == `1: the header has no "call number" column`
   expect holdings_mistake("call number,title,author\n") == `1: the header has no "status" column`
