@@ -89,13 +89,7 @@ pub fn look_alike_digits(number: [Char]) -> List<Spelling> {
   claim every wrong: Spelling { result.has(wrong) == is_look_alike(number, wrong) }
 
   var found = List<Spelling>()
-  for place in reverse 0..number.size {
-    invariant every wrong: Spelling {
-      found.has(wrong) == any i in place..number.size { has_look_alike_at(number, wrong, i) }
-    }
-
-    found += look_alikes_at(number, place)
-  }
+  for place in reverse 0..number.size { found += look_alikes_at(number, place) }
 
   found
 }

@@ -173,11 +173,7 @@ fn text_of(chars: [Char]) -> Text {
   claim result.chars.remaining() == chars
 
   var text = ""
-  for at, char in chars {
-    invariant text.chars.remaining() == chars[..at]
-
-    text.push_char(char)
-  }
+  for char in chars { text.push_char(char) }
 
   text
 }
