@@ -7,6 +7,9 @@
   a whole number, or that the shelver stopped reading at the point. Both are tried, as two slips.
 - **Which places are "most likely"?** There are no figures to go by, so the order of the slips is a
   judgment. README.md lists it.
+- **Can a comma or a space be part of a number?** Today each ends it, as in `v.1,2` or `914.5 2024`.
+  So `641,5945` is read as 641 and then 5945, and stands after `641,6`. A library that writes decimal
+  commas would need that changed.
 
 ## Rules that must always hold
 1. Digits after the decimal point sort as a fraction: 641.5945 stands before 641.6.

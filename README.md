@@ -34,20 +34,52 @@ Both are CSV in UTF-8, with a header. Columns may be in any order, and others ar
 | Missed decimal point | 641.5945 is put after 641.86, as if 5945 were more than 86 |
 | Swapped digits | 641.5 is read as 614.5 |
 | Ignored decimals | 641.5945 is read as 641 |
-| Skipped digit, after the point | 641.594 is read as 641.94 |
+| Skipped digit, of several after the point | 641.594 is read as 641.94 |
 | Swapped letters, among the author's first three | FIC DAH is read as FIC ADH |
 | Look-alike digit: 0 and 8, 1 and 7, 3 and 8, 5 and 6, 6 and 8 | 641 is read as 541 |
 
 ## What's proved
-- Of two call numbers that agree up to a decimal point, the one with the smaller fraction stands
-  first, however long it is. The books are kept in call number order, and sorting them loses none.
-- The shelf that's found for a call number has a range that covers it.
-- The landmarks chosen for a place are just the books that are in and belong on that shelf, in
-  order, with none skipped. So none is on loan, and nor is any book that's listed while browsing.
-- No shelf is suggested twice, and the book's own shelf never is.
-- Given a book's slips, each suggested shelf comes with one that leads there, and no other shelf
-  that one leads to is left out.
+The proofs start from call numbers that have been read, and end just before the screen is painted.
+They cover the calls that return, so they don't rule out a crash.
 
-These are only tested: reading the files, splitting a call number into its parts, what a range takes
-in, searching, working out the slips and ranking them, choosing the place on a shelf, and the screens
-that show all of this.
+**Order and shelves**
+- Of two call numbers that agree up to a decimal point, the one with the smaller fraction stands
+  first, however long it is. The books are kept in call number order. Sorting them loses none, and
+  copies keep their order.
+- Sorting the shelves loses none. No two have the same name, and none starts before the last call
+  number of the one ahead of it.
+- A call number goes on the last shelf that starts at or before it, if that range covers it, and
+  otherwise on none. Whatever stands between two books of one shelf belongs on that shelf too.
+- After any keys, the list for browsing has every book that's in, once, in order, and no other.
+
+**Landmarks**
+- The landmarks chosen for a place are just the other books that are in and belong on that shelf, or
+  on any if the place is in a gap. They're in order, with none skipped, and none is on loan.
+- A book's own place is on its own shelf, with each neighbor on its proper side.
+- On a suggested shelf, "look here" is after all that sorts up to the misread call number, and
+  before the rest. After a missed decimal point, it's just before or just after the named neighbor
+  and its copies. That neighbor is a book that's in.
+- Given a place's landmarks, the spines are laid out side by side, with the sought book in the
+  middle of the nearest ones and none skipped. A side stops early only if the next doesn't fit.
+
+**Slips**
+- A book's slips are all those in the table above, and no others. Apart from a missed decimal point,
+  each is the book's own label with one word dropped or misread in the way that it names.
+- A missed decimal point stops at the first book that's in and seems smaller, coming from the right,
+  or larger, coming from the left. It's a slip only if that book is on the wrong side.
+- The shelves to check are just those that the open book's slips lead to, apart from its own. Each
+  is listed once, under the likeliest kind of slip that leads there, and the likeliest come first.
+
+## What's only tested
+- Reading the files, and the line that's named for a mistake. Generated files check that good rows
+  all load, and that the first bad one is reported.
+- Splitting a label, or a misread one, into its parts, and telling its prefixes from its author.
+- What the end of a range takes in, and that valid ranges are accepted.
+- For a missed decimal point, which books are compared, and which of two seems smaller.
+- Searching, moving about, and the screens: that each shows the right list or place, how wide a
+  spine is, and painting it.
+
+src/model.tests is a plain library that has its own order, ranges and slips. Generated libraries are
+compared with it, down to the spines that are read back from each screen. test/run.stet runs the
+built program with 300,000 books. Nothing checks that the order of the slips is true of real
+shelvers.

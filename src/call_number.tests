@@ -26,6 +26,10 @@ test "an author's mark sorts as a fraction, and a volume or a year as a whole nu
   expect is_in_order(["914 LON 999", "914 LON 2019"])
 }
 
+test "a comma ends a number, and isn't a decimal point" {
+  expect is_in_order(["641,6", "641,5945", "641.1"])
+}
+
 test "case, accents, spacing and spare zeros don't move a book" {
   label = each("j641.5 émi", " J  641.50  EMI ", "J 641'.5EMI", "J/641./5 .EMI", "J 0641.5 E'MI")
   expect call(label).parts == call("J 641.5 EMI").parts
