@@ -64,7 +64,8 @@ They cover the calls that return, so they don't rule out a crash.
 
 **Slips**
 - A book's slips are all those in the table above, and no others. Apart from a missed decimal point,
-  each is the book's own label with one word dropped or misread in the way that it names.
+  each is the book's own label with one word dropped or misread in the way that it names. One
+  whose label can't be read, because its number is too large, is left out.
 - A missed decimal point stops at the first book that's in and seems smaller, coming from the right,
   or larger, coming from the left. It's a slip only if that book is on the wrong side.
 - The shelves to check are just those that the open book's slips lead to, apart from its own. Each
