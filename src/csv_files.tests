@@ -71,6 +71,15 @@ test "two stray quotes don't hide the rows between them" {
     == "2: a quote here joins this row to a later one"
 }
 
+test "two stray quotes don't hide rows if the cell has a comma, or is in the header" {
+  expect holdings_mistake("{header}1,\"Salt, Fat,Nosrat,in\n2,Bread,,in\n3,Pizza 12\",,in")
+    == "2: a quote here joins this row to a later one"
+  expect holdings_mistake("call number,title,author,status,\"size\n1,A,,in,12\"\n2,B,,in,")
+    == "1: a quote here joins this row to a later one"
+  expect shelves_mistake("\"Kids, east,100,199\nOver 12\",200,299")
+    == "2: a quote here joins this row to a later one"
+}
+
 test "a title may have both commas and line breaks" {
   books = read_holdings("{header}641.5,\"Salt, Fat, Acid,\nHeat\",,in")
   expect books.map(book => book.title) == ["Salt, Fat, Acid, Heat"]
