@@ -158,3 +158,54 @@ test "the first bad row is reported with its line" (before: List<GoodRow>, after
   rest = ([each(BadRow.all)] + after).map(row => row.text).join("\n")
   expect holdings_mistake(start + rest).starts_with("{start.count("\n") + 1}: ")
 }
+
+// A good file with a column of notes, as rows of cells. `turn` rotates the columns.
+fn good_cells(is_holdings: Bool, count: Size, turn: u8) -> List<List<Text>> {
+  var rows: List<List<Text>> = if is_holdings {
+    [["call number", "title", "author", "status", "note"]]
+  } else {
+    [["shelf", "first", "last", "note"]]
+  }
+
+  for n in 0..count {
+    rows.push(
+      if is_holdings { ["{n}", "Soup", "", "On Loan", ""] } else { ["S{n}", "{n}", "{n}", ""] }
+    )
+  }
+
+  at = turn % rows[0].size
+  rows.map(row => row[at..] + row[..at])
+}
+
+// Returns none if the file is accepted.
+fn line_refused(is_holdings: Bool, rows: [List<Text>]) -> Size? {
+  text = rows.map(row => row.join(",")).join(each("\n", "\r\n"))
+  {
+    if is_holdings { _ = read_holdings(text) } else { _ = read_shelves(text) }
+  } catch mistake {
+    return mistake.line
+  }
+
+  none
+}
+
+type Few = Int where 0 <= it <= 3
+
+// A cell that has some commas of its own, and only one of its two quotes.
+data Stray { row: Few, column: u8, commas: Few }
+
+test "a file with two stray quotes is refused, wherever they are" (
+  is_holdings: Bool,
+  turn: u8,
+  opening: Stray,
+  closing: Stray,
+) {
+  last = opening.row + 1 + closing.row
+  var rows = good_cells(is_holdings, last + 1, turn)
+  expect line_refused(is_holdings, rows) is none
+
+  (from, to) = (opening.column % rows[0].size, closing.column % rows[0].size)
+  rows[opening.row][from] = "\"{rows[opening.row][from]}{", a".repeat(opening.commas)}"
+  rows[last][to] = "{rows[last][to]}{", a".repeat(closing.commas)}\""
+  expect line_refused(is_holdings, rows) is not none
+}
