@@ -41,5 +41,7 @@
   and a missing call number are mistakes. A blank author or a blank row isn't. The encoding is
   checked before the rows, so a line that isn't UTF-8 is reported ahead of any other mistake.
 - A quoted cell may have several lines. It's refused if its first and last lines would be whole rows
-  without the quotes, since two stray quotes would otherwise hide the books between them.
+  without the quotes, since two stray quotes would otherwise hide the books between them. If those
+  lines have commas to spare, it's still refused in the shelves, and in the holdings if it also has
+  a status between its commas.
 - The files are read once, at the start, and are never changed.

@@ -47,6 +47,7 @@ fn each_row(text: Str, columns: [Str], handle: fn(Row) fails Mistake) {
   separator = csv.guess_separator(text)
   var reader = csv.reader(text, separator)
   has_header = next_filled_row(edit reader)
+  if has_header { check_quotes(reader, separator, columns) }
   names: List<Text> = if has_header { reader.row.map(plain_words) } else { [] }
   check_header(names, columns, if has_header { reader.line } else { 1 })
 
@@ -55,27 +56,33 @@ fn each_row(text: Str, columns: [Str], handle: fn(Row) fails Mistake) {
       fail Mistake { line: reader.line, message: "{csv.ErrorKind.wrong_cell_count.message()}" }
     }
 
-    if has_swallowed_rows(reader.row, separator) {
-      fail Mistake { line: reader.line, message: "a quote here joins this row to a later one" }
-    }
-
+    check_quotes(reader, separator, columns)
     handle(Row { line: reader.line, names, cells: reader.row })
   }
 }
 
 // Two stray quotes in one column, such as ditto marks, are valid CSV for a cell that holds all the
-// rows between them. Unlike a real cell of several lines, it finishes one row and starts another.
-fn has_swallowed_rows(cells: [Text], separator: csv.Separator) -> Bool {
-  for column, text in cells {
+// rows between them. Its first line has the separators to finish one row, and its last has those to
+// start another. Any spare ones may be a title's own commas, but prose has those too. So in a file
+// whose rows have a status, such a cell is refused only if it holds one.
+fn check_quotes(reader: csv.Reader, separator: csv.Separator, columns: [Str]) {
+  for column, text in reader.row {
     (first_line, some(_)) = text.cut('\n') else continue
     last_line = text.cut_last('\n').1 else panic("it has a line break")
-    if first_line.bytes.count(byte => byte == separator) == cells.size - 1 - column
-        and last_line.bytes.count(byte => byte == separator) == column {
-      return true
+    cells_after = reader.row.size - 1 - column
+    spare_first = first_line.bytes.count(byte => byte == separator) - cells_after
+    spare_last = last_line.bytes.count(byte => byte == separator) - column
+    if spare_first < 0 or spare_last < 0 { continue }
+    if spare_first + spare_last == 0 or not columns.has("status") or holds_status(text, separator) {
+      fail Mistake { line: reader.line, message: "a quote here joins this row to a later one" }
     }
   }
+}
 
-  false
+fn holds_status(text: Str, separator: csv.Separator) -> Bool {
+  text.lines().any(line => {
+    line.split(separator).any(piece => status_named(plain_words(piece)) is not none)
+  })
 }
 
 // Returns false at the end of the file.

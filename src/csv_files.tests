@@ -85,6 +85,11 @@ test "a title may have both commas and line breaks" {
   expect books.map(book => book.title) == ["Salt, Fat, Acid, Heat"]
 }
 
+test "a book's notes may have several lines, with more commas than a row has" {
+  notes = "A gift, in 2020.\nHas soups, stews, pies, cakes, tarts, and breads."
+  expect read_holdings("call number,title,author,status,note\n641,A,,in,\"{notes}\"").size == 1
+}
+
 test "a mistake in the shelves is reported with its line" {
   expect shelves_mistake("A,600,699\nB,700,799") == "none"
   expect shelves_mistake("A,600,699\nB,700,") == `3: "last" is blank`
