@@ -80,6 +80,11 @@ test "two stray quotes don't hide rows if the cell has a comma, or is in the hea
     == "2: a quote here joins this row to a later one"
 }
 
+test "a quote that isn't closed is reported on its own line, and not at the next quoted cell" {
+  rows = "1,\"Salt,Nosrat,in\n2,Bread,,in\n3,\"Eats, Shoots\",,in"
+  expect holdings_mistake(header + rows).starts_with("2: ")
+}
+
 test "a title may have both commas and line breaks" {
   books = read_holdings("{header}641.5,\"Salt, Fat, Acid,\nHeat\",,in")
   expect books.map(book => book.title) == ["Salt, Fat, Acid, Heat"]
