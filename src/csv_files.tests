@@ -147,6 +147,8 @@ table BadRow     | text: Str {
   too_few_cells  | "641,Soup,in"
   too_many_cells | "641,Soup,Ann,in,in"
   bare_quote     | "641,12\" Pizza,,in"
+  unclosed_quote | "641,\"Soup,,in"
+  after_a_quote  | "641,\"Soup\" Night,,in"
   ditto_marks    | "641,Soup,\",in\n642,Stew,\",in"
 }
 
@@ -167,6 +169,16 @@ test "the first bad row is reported with its line" (before: List<GoodRow>, after
   start = file_of(before, each("\n", "\r\n"))
   rest = ([each(BadRow.all)] + after).map(row => row.text).join("\n")
   expect holdings_mistake(start + rest).starts_with("{start.count("\n") + 1}: ")
+}
+
+test "a bad row among good ones is reported with its line" (
+  before: List<GoodRow>,
+  after: List<GoodRow>,
+) {
+  start = file_of(before, each("\n", "\r\n"))
+  rest = ([each(BadRow.all).text] + after.map(row => row.text)).join("\n")
+  text = (start + rest).replace(",", each(",", ";", "\t"))
+  expect holdings_mistake(text).starts_with("{start.count("\n") + 1}: ")
 }
 
 // A good file with a column of notes, as rows of cells. `turn` rotates the columns.
@@ -204,7 +216,7 @@ type Few = Int where 0 <= it <= 3
 // A cell that has some commas of its own, and only one of its two quotes.
 data Stray { row: Few, column: u8, commas: Few }
 
-test "a file with two stray quotes is refused, wherever they are" (
+test "a file with two stray quotes is refused at the first, wherever they are" (
   is_holdings: Bool,
   turn: u8,
   opening: Stray,
@@ -217,5 +229,9 @@ test "a file with two stray quotes is refused, wherever they are" (
   (from, to) = (opening.column % rows[0].size, closing.column % rows[0].size)
   rows[opening.row][from] = "\"{rows[opening.row][from]}{", a".repeat(opening.commas)}"
   rows[last][to] = "{rows[last][to]}{", a".repeat(closing.commas)}\""
-  expect line_refused(is_holdings, rows) is not none
+  line = line_refused(is_holdings, rows)
+  expect line is not none
+
+  // A header that gains cells this way looks like a good one with a wrapped name, over short rows.
+  if opening.row > 0 or from == to { expect line == opening.row + 1 }
 }
