@@ -89,7 +89,14 @@ fn holds_status(text: Str, separator: csv.Separator) -> Bool {
 fn next_filled_row(edit reader: csv.Reader) -> Bool {
   loop {
     has_row = reader.next() catch problem {
-      fail Mistake { line: problem.line, message: "{problem.kind.message()}" }
+      // A quote that's left open is noticed only at the next one, so the row's own line is named.
+      lead = if problem.line > reader.line {
+        "a quote here runs on to line {problem.line}, where "
+      } else {
+        ""
+      }
+
+      fail Mistake { line: reader.line, message: "{lead}{problem.kind.message()}" }
     }
 
     if not has_row { return false }

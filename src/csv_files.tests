@@ -82,7 +82,8 @@ test "two stray quotes don't hide rows if the cell has a comma, or is in the hea
 
 test "a quote that isn't closed is reported on its own line, and not at the next quoted cell" {
   rows = "1,\"Salt,Nosrat,in\n2,Bread,,in\n3,\"Eats, Shoots\",,in"
-  expect holdings_mistake(header + rows).starts_with("2: ")
+  expect holdings_mistake(header + rows)
+    == "2: a quote here runs on to line 4, where there's text after a cell's closing quote"
 }
 
 test "a title may have both commas and line breaks" {
