@@ -59,6 +59,14 @@ test "a blank row is no mistake, wherever it is and however many cells it has" {
   expect read_holdings("{blank.replace(",", ";")}\n{header.replace(",", ";")}1;A, B;;in").size == 1
 }
 
+test "a file with semicolons is read as one, however many commas its rows have" {
+  start = "call number;title;author;status\n1;Salt, Fat, Acid;Nosrat, S;in\n"
+  rest = "3;Soup;Doe, J;in\n4;Stew;Roe, K;in\n5;Pie;Poe, E;in\n"
+  expect holdings_mistake("{start}2;Bread; Rolls; Buns;Doe, J;in\n \n{rest}").starts_with("3: ")
+  expect holdings_mistake("{start}2;\"Bread;Doe, J;in\n{rest}").starts_with("3: ")
+  expect holdings_mistake("{start} \n{rest}") == "none"
+}
+
 test "two stray quotes don't hide the rows between them" {
   rows = each(
     "2,B,\",in\n3,C,\",in",
