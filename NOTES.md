@@ -37,6 +37,7 @@
   if the first or last call number of a range starts with it, or if both ends of a range go on from
   it, as `J E A` and `J E Z` do from `J E`. The next word is the author.
 - If several slips lead to one shelf, it names the likeliest.
+- Cells are separated by commas, semicolons, tabs or bars, whichever the header has.
 - The first mistake in a file stops the program with exit code 1. An unknown status, a blank title
   and a missing call number are mistakes. A blank author or a blank row isn't. The encoding is
   checked before the rows, so a line that isn't UTF-8 is reported ahead of any other mistake.

@@ -44,7 +44,7 @@ data Row { line: Size, names: [Text], cells: [Text] }
 // Passes on each row that isn't blank, once the header is known to have these columns. The header
 // isn't left to `csv.named_reader`, which refuses a blank row that has too few cells.
 fn each_row(text: Str, columns: [Str], handle: fn(Row) fails Mistake) {
-  separator = csv.guess_separator(text)
+  separator = separator_of(text, columns)
   var reader = csv.reader(text, separator)
   has_header = next_filled_row(edit reader)
   if has_header { check_quotes(reader, separator, columns) }
@@ -59,6 +59,18 @@ fn each_row(text: Str, columns: [Str], handle: fn(Row) fails Mistake) {
     check_quotes(reader, separator, columns)
     handle(Row { line: reader.line, names, cells: reader.row })
   }
+}
+
+const separators: [csv.Separator; 4] = [',', ';', '\t', '|']
+
+// The one that finds the most of these columns in the header. `csv.guess_separator` goes by the
+// rows too, so a bad row can mislead it.
+fn separator_of(text: Str, columns: [Str]) -> csv.Separator {
+  separators.max_by(separator => {
+    var reader = csv.reader(text, separator)
+    has_header = next_filled_row(edit reader) catch _ { false }
+    if has_header { reader.row.count(name => columns.has(plain_words(name))) } else { 0 }
+  }) else panic("there are separators")
 }
 
 // Two stray quotes in one column, such as ditto marks, are valid CSV for a cell that holds all the

@@ -180,11 +180,11 @@ test "the first bad row is reported with its line" (before: List<GoodRow>, after
   expect holdings_mistake(start + rest).starts_with("{start.count("\n") + 1}: ")
 }
 
-const separators: List<Text> = [",", ";", "\t", "|"]
+const every_separator: List<Text> = [",", ";", "\t", "|"]
 
 // A cell that has every separator but this one.
 fn name_with_others(separator: Str) -> Text {
-  "Lee{separators.filter(other => other != separator).join(" ")}Ann"
+  "Lee{every_separator.filter(other => other != separator).join(" ")}Ann"
 }
 
 test "a bad row among good ones is reported with its line" (
@@ -193,7 +193,7 @@ test "a bad row among good ones is reported with its line" (
 ) {
   start = file_of(before, each("\n", "\r\n"))
   rest = ([each(BadRow.all).text] + after.map(row => row.text)).join("\n")
-  separator = each(separators)
+  separator = each(every_separator)
   text = (start + rest).replace(",", separator).replace("Ann", name_with_others(separator))
   expect holdings_mistake(text).starts_with("{start.count("\n") + 1}: ")
 }
