@@ -26,6 +26,10 @@ test "an author's mark sorts as a fraction, and a volume or a year as a whole nu
   expect is_in_order(["914 LON 999", "914 LON 2019"])
 }
 
+test "the letters after an author's mark count only once its digits are the same" {
+  expect is_in_order(["813 S5z", "813 S54", "813 S54 v.2", "813 S54a", "813 S54m", "813 S541a"])
+}
+
 test "a comma ends a number, and isn't a decimal point" {
   expect is_in_order(["641,6", "641,5945", "641.1"])
 }
