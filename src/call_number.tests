@@ -59,6 +59,28 @@ test "written fractions sort as their values do" (first: List<Digit>, second: Li
   expect a_call.is_before(b_call) == (billionths(a) < billionths(b))
 }
 
+type Letter = Char where it is 'A' | 'M' | 'Z'
+type Letters = List<Letter> where it.size <= 2
+
+// An author's mark, such as S54m. Its digits are never 0, as in the tables that they come from.
+type MarkDigit = Digit where 1 <= it <= 3
+type MarkDigits = List<MarkDigit> where 1 <= it.size <= 4
+data Mark { initial: Letter, digits: MarkDigits, work: Letters }
+
+fn Mark.text(self) -> Text {
+  digits = @digits.map(digit => "{digit}").join("")
+  "{@initial}{digits}{@work.map(letter => "{letter}").join("")}"
+}
+
+fn Mark.rank(self) -> (Char, Int, Letters) {
+  (@initial, billionths(@digits.map(digit => Digit(digit))), @work)
+}
+
+test "marks sort by their initial, then their fraction, and then the rest" (a: Mark, b: Mark) {
+  start = each("813.54", "J 813", "FIC")
+  expect call("{start} {a.text()}").is_before(call("{start} {b.text()}")) == (a.rank() < b.rank())
+}
+
 test "any text is refused, or has a word for each part" (label: Text) {
   if CallNumber.read(label) is some(found) {
     expect found.words().size == found.parts.size
