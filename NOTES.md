@@ -22,7 +22,8 @@
 ## Other rules
 - Call numbers with no prefix come first, and then the collections alphabetically.
 - Case, accents, punctuation and spare zeros don't affect the order. A volume or a year sorts as a
-  whole number, and the digits of an author's mark, as in S54, sort as a fraction.
+  whole number, and the digits of an author's mark, as in S54, sort as a fraction. Letters after
+  them only break a tie, so S54m stands before S541.
 - Copies with the same call number keep the order that they have in the file.
 - Browsing lists only the books that are in. A search finds them all and shows their status, and one
   that isn't in is drawn as an outline when it's opened. A book that's away isn't a landmark either.

@@ -79,9 +79,22 @@ fn eat_number(edit scanner: scan.Scanner) -> Text {
 }
 
 fn read_part(word: Str) -> Part? {
-  if not word[0].is_digit() { return Part { letters: word } }
+  if not word[0].is_digit() { return Part { letters: spelled_for_sorting(word) } }
   (whole, fraction) = word.cut('.')
   Part { whole: try whole.to_int(), fraction: without_last_zeros(fraction else "") }
+}
+
+// The digits of an author's mark sort as a fraction, as text does. A space is before any digit, so
+// one that sets off the letters after them keeps S54M ahead of S541.
+fn spelled_for_sorting(word: Str) -> Text {
+  var spelling = "", follows_digit = false
+  for char in word.chars {
+    if follows_digit and unicode.is_letter(char) { spelling.push(' ') }
+    spelling.push_char(char)
+    follows_digit = char.is_digit()
+  }
+
+  spelling
 }
 
 fn without_last_zeros(fraction: Str) -> Str {
