@@ -16,6 +16,11 @@ test "digits after the point sort as a fraction, so a longer number can come fir
   expect is_in_order(["641.59999999999999999999999999", "641.6"])
 }
 
+test "they sort as a fraction when a second prefix touches the number too" {
+  expect is_in_order(["REF q641 ZED", "REF q641.5945 A", "REF q641.6 A", "REF q642"])
+  expect call("REF q641.50 A").parts == call("REF q641.5 A").parts
+}
+
 test "each collection stands together" {
   expect is_in_order(["999 Z", "FIC ADAMS", "FIC ZOLA", "J 001", "J 999", "J FIC DAHL", "REF 031"])
 }
