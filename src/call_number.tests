@@ -57,10 +57,15 @@ fn billionths(fraction: [Digit]) -> Int {
   total
 }
 
-test "written fractions sort as their values do" (first: List<Digit>, second: List<Digit>) {
+test "written fractions sort as their values do, whatever is around them" (
+  first: List<Digit>,
+  second: List<Digit>,
+) {
   (a, b) = (first.first_items(9), second.first_items(9))
-  a_call = call("J 641.{a.map(digit => "{digit}").join("")} ROS")
-  b_call = call("J 641.{b.map(digit => "{digit}").join("")} ROS")
+  start = each("", "J ", "J", "J REF ", "REF q", "J REF q", "J-", "J.")
+  end = each(" ROS", "ROS", ".R67", " 2024", "")
+  a_call = call("{start}641.{a.map(digit => "{digit}").join("")}{end}")
+  b_call = call("{start}641.{b.map(digit => "{digit}").join("")}{end}")
   expect a_call.is_before(b_call) == (billionths(a) < billionths(b))
 }
 
