@@ -60,28 +60,35 @@ fn split_words(label: Str) -> List<Text> {
     _ = scanner.eat_chars_while(char => not is_letter_or_digit(char))
     first = scanner.peek() else return words
     if first.is_digit() {
-      words.push(eat_number(edit scanner))
+      whole = scanner.eat_while(digits)
+      words.push("{whole}{eat_decimals(edit scanner)}")
     } else if words.is_empty() {
       words.push(scanner.eat_chars_while(unicode.is_letter))  // A prefix may touch its number.
     } else {
-      words.push(scanner.eat_chars_while(is_letter_or_digit))
+      // A later prefix that touches its number, as in REF q641.5, looks like an author's mark. It's
+      // read as one, with its decimals.
+      var word: Text = scanner.eat_chars_while(is_letter_or_digit)
+      if word[word.size - 1].is_digit() { word += eat_decimals(edit scanner) }
+      words.push(word)
     }
   }
 }
 
 fn is_letter_or_digit(char: Char) -> Bool { char.is_digit() or unicode.is_letter(char) }
 
-fn eat_number(edit scanner: scan.Scanner) -> Text {
-  start = scanner.offset()
-  scanner.skip_while(digits)
-  if scanner.eat(".") { scanner.skip_while(digits) }
-  scanner.text_since(start).trim_suffix(".")
+// Returns a point with the digits after it, or nothing if those don't come next.
+fn eat_decimals(edit scanner: scan.Scanner) -> Text {
+  if not scanner.eat(".") { return "" }
+  decimals = scanner.eat_while(digits)
+  if decimals.is_empty() { "" } else { ".{decimals}" }
 }
 
 fn read_part(word: Str) -> Part? {
-  if not word[0].is_digit() { return Part { letters: spelled_for_sorting(word) } }
-  (whole, fraction) = word.cut('.')
-  Part { whole: try whole.to_int(), fraction: without_last_zeros(fraction else "") }
+  (start, decimals) = word.cut('.')
+  fraction = without_last_zeros(decimals else "")
+  if start[0].is_digit() { return Part { whole: try start.to_int(), fraction } }
+  point = if fraction.is_empty() { "" } else { "." }
+  Part { letters: "{spelled_for_sorting(start)}{point}{fraction}" }
 }
 
 // The digits of an author's mark sort as a fraction, as text does. A space is before any digit, so
