@@ -45,6 +45,11 @@ test "case, accents, spacing and spare zeros don't move a book" {
   expect call("5.133").parts == call("005.133").parts
 }
 
+test "a slash between words parts them" {
+  expect call("J/FIC/DAH").words() == ["J", "FIC", "DAH"]
+  expect is_in_order(["031 WOR 2019/20", "031 WOR 2021", "031 X v.1/2", "031 X v.3"])
+}
+
 expect call(" j641.50 Ros v.2 ").words() == ["J", "641.50", "ROS", "V", "2"]
 expect call(" j641.50 Ros ").label == "j641.50 Ros"
 expect CallNumber.read(each("", "  ", "...", "99999999999999999999")) is none
