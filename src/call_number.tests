@@ -50,6 +50,30 @@ test "a slash between words parts them" {
   expect is_in_order(["031 WOR 2019/20", "031 WOR 2021", "031 X v.1/2", "031 X v.3"])
 }
 
+type Break = Char where it is ' ' | '/' | '-' | ',' | ':' | '#' | '(' | '_'
+
+// A number with decimals isn't put before another, since 641.5/945 is one number.
+table Word | text: Str {
+  prefix   | "FIC"
+  letter   | "J"
+  mark     | "S54M"
+  number   | "2019"
+  decimals | "641.5 A"
+}
+
+test "any punctuation between words parts them as a space does" (words: List<(Break, Word)>) {
+  punctuated = words.map(((gap, word)) => "{gap}{word.text.replace(" ", "{gap}")}").join("")
+  spaced = words.map(((_, word)) => " {word.text}").join("")
+  expect call("REF{punctuated}").words() == "REF{spaced}".words().map(word => "{word}")
+}
+
+test "the marks where a number may be shortened don't change it" (pieces: List<Digit>) {
+  mark = each("/", "'", "′")
+  marked = pieces.map(digit => "{mark}{digit}").join("")
+  plain = pieces.map(digit => "{digit}").join("")
+  expect call("641{each("", mark)}.5{marked} ROS").words() == ["641.5{plain}", "ROS"]
+}
+
 expect call(" j641.50 Ros v.2 ").words() == ["J", "641.50", "ROS", "V", "2"]
 expect call(" j641.50 Ros ").label == "j641.50 Ros"
 expect CallNumber.read(each("", "  ", "...", "99999999999999999999")) is none
