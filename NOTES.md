@@ -24,6 +24,8 @@
 - Case, accents, punctuation and spare zeros don't affect the order. A volume or a year sorts as a
   whole number, and the digits of an author's mark, as in S54, sort as a fraction. Letters after
   them only break a tie, so S54m stands before S541.
+- Punctuation parts words as a space does, so `J/FIC` and `N/F` are two words each. An apostrophe
+  doesn't, and nor does a slash at or after a decimal point, as in `641/.5/945`.
 - Copies with the same call number keep the order that they have in the file.
 - Browsing lists only the books that are in. A search finds them all and shows their status, and one
   that isn't in is drawn as an outline when it's opened. A book that's away isn't a landmark either.

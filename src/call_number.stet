@@ -4,6 +4,7 @@ import text_search
 import unicode
 
 const digits = ascii_set("0123456789")
+const digits_and_slashes = ascii_set("0123456789/")
 
 // The digits after a decimal point. With no zeros at the end, equal fractions are spelled alike,
 // and alphabetical order is numerical order.
@@ -53,8 +54,8 @@ fn Part.begins_with(self, start: Part) -> Bool {
 pub fn CallNumber.words(self) -> List<Text> { split_words(@label) }
 
 fn split_words(label: Str) -> List<Text> {
-  // Catalogers mark where a number may be shortened, as in 641.5/945 or 641'.5.
-  plain = unicode.upper(text_search.fold(label)).replace("/", "").replace("'", "").replace("’", "")
+  // An apostrophe parts nothing, in O'BRIEN or in 641'.5.
+  plain = unicode.upper(text_search.fold(label)).replace("'", "").replace("’", "")
   var words = List<Text>(), scanner = scan.new(plain)
   loop {
     _ = scanner.eat_chars_while(char => not is_letter_or_digit(char))
@@ -76,10 +77,11 @@ fn split_words(label: Str) -> List<Text> {
 
 fn is_letter_or_digit(char: Char) -> Bool { char.is_digit() or unicode.is_letter(char) }
 
-// Returns a point with the digits after it, or nothing if those don't come next.
+// Returns a point with the digits after it, or nothing if those don't come next. Catalogers mark
+// where a number may be shortened, as in 641/.5/945, so a slash here doesn't end it.
 fn eat_decimals(edit scanner: scan.Scanner) -> Text {
-  if not scanner.eat(".") { return "" }
-  decimals = scanner.eat_while(digits)
+  if not (scanner.eat(".") or scanner.eat("/.")) { return "" }
+  decimals = scanner.eat_while(digits_and_slashes).replace("/", "")
   if decimals.is_empty() { "" } else { ".{decimals}" }
 }
 
