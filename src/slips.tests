@@ -63,6 +63,11 @@ test "letters are swapped in the author's name, and not in the prefix" {
   expect filed_as(:swapped_letters, ["813 S54"]).is_empty()
 }
 
+test "a series keeps its author when it reaches number 100" {
+  expect filed_as(:swapped_letters, ["FIC ODA no.100"]) == ["FIC OAD NO 100", "FIC DOA NO 100"]
+  expect filed_as(:overlooked_prefix, ["FIC ODA 100"]) == ["ODA 100"]
+}
+
 test "a collection within another is a prefix, though no shelf starts with its name" {
   library = library_of(["J E SEUSS"], ["J E A-J E K", "J E L-J E Z"])
   expect for_book(library, 0).map(slip => "{slip.kind} {slip.filed_as.label}") == [
