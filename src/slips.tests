@@ -68,6 +68,22 @@ test "a series keeps its author when it reaches number 100" {
   expect filed_as(:overlooked_prefix, ["FIC ODA 100"]) == ["ODA 100"]
 }
 
+type Installment = Int where 1 <= it <= 1200
+
+test "a novel's number in its series doesn't change its slips" (number: Installment) {
+  novel = each("FIC ODA", "J FIC DAHL", "FIC LE GUIN")
+  word = each("", "V ", "NO ", "BK ", "PART ")
+  for kind in Kind.all {
+    expect filed_as(kind, ["{novel} {word}{number}"])
+      == filed_as(kind, [novel]).map(label => "{label} {word}{number}")
+  }
+}
+
+test "a Dewey number with no author keeps its prefixes" {
+  expect filed_as(:overlooked_prefix, ["J REF 031"]) == ["REF 031", "J 031"]
+  expect filed_as(:overlooked_prefix, ["J Q 031.5"]) == ["Q 031.5", "J 031.5"]
+}
+
 test "a collection within another is a prefix, though no shelf starts with its name" {
   library = library_of(["J E SEUSS"], ["J E A-J E K", "J E L-J E Z"])
   expect for_book(library, 0).map(slip => "{slip.kind} {slip.filed_as.label}") == [
