@@ -38,7 +38,8 @@
   overlap further, run backward, start alike or share a name are refused.
 - The words before a Dewey number are prefixes. Without one, the shelves decide: a word is a prefix
   if the first or last call number of a range starts with it, or if both ends of a range go on from
-  it, as `J E A` and `J E Z` do from `J E`. The next word is the author.
+  it, as `J E A` and `J E Z` do from `J E`. The next word is the author. They also decide if a label
+  starts with such a prefix, has other words, and ends in a whole number, as `FIC ODA no.100` does.
 - If several slips lead to one shelf, it names the likeliest.
 - Cells are separated by commas, semicolons, tabs or bars, whichever the header has.
 - The first mistake in a file stops the program with exit code 1. An unknown status, a blank title

@@ -121,11 +121,13 @@ fn prefix_size(call: CallNumber, shelves: Shelves) -> Size {
   claim result < call.parts.size
   claim every part in call.parts[..result] { not part.is_number() }
 
+  last = call.parts.size - 1
   if call.parts.find_where(part => part.is_number()) is some(at) and is_dewey(call.words(), at) {
-    return at
+    // Only the shelves can tell the volume in "FIC ODA 100" from the class in "J REF 100".
+    may_be_volume = at == last and at >= 2 and call.parts[at].fraction.is_empty()
+    if not (may_be_volume and shelves.has_prefix(call.parts[0].letters)) { return at }
   }
 
-  last = call.parts.size - 1
   for at, part in call.parts[..last] {
     is_prefix = shelves.has_prefix(part.letters) or shelves.has_collection(call.parts[..at + 1])
     if part.is_number() or not is_prefix { return at }
