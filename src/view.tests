@@ -1,4 +1,5 @@
 // A Session runs the view with no terminal.
+import ./csv_files
 import ./helpers { library_of, sample_library }
 import ./library { Book }
 import ./model { Holdings, Sides }
@@ -98,6 +99,20 @@ test "going deeper lists the other shelves, each with its slip" {
     "A4 Look-alike digit read as 541.5945 HAZ",
   ]
   expect selected_after("/matilda\r\r") == "Fiction 1 Overlooked prefix read as FIC DAH"
+}
+
+// One book, whose slips lead to three other shelves. Each shelf's name is `start` and a digit.
+fn library_with_names(start: Str) -> Library {
+  rows = "{start}1,400,499\n{start}2,500,599\n{start}3,600,629\n{start}4,630,699"
+  Library.new(library_of(["641"], []).books, csv_files.read_shelves("shelf,first,last\n{rows}"))
+}
+
+test "shelves with long names can be told apart in the list to check" {
+  expect rows_after(library_with_names("Adult Nonfiction "), "\r\r")[4..7] == [
+    "Adult Nonfiction 3 Swapped digits read as 614",
+    "Adult Nonfiction 1 Swapped digits read as 461",
+    "Adult Nonfiction 2 Look-alike digit read as 541",
+  ]
 }
 
 test "the chosen shelf is drawn, with the place to look" {
