@@ -115,6 +115,24 @@ test "shelves with long names can be told apart in the list to check" {
   ]
 }
 
+type NameSize = Int where 0 <= it <= 60
+type Spare = Int where 0 <= it <= 40
+
+test "each shelf to check has its whole name and its slip, if the screen has room for both" (
+  size: NameSize,
+  spare: Spare,
+) {
+  (letter, width) = each(("x", 1), ("架", 2))
+  start = letter.repeat(size)
+  var app = App.new(library_with_names(start))
+  var session = ui.Session.new((30 + size * width + spare, 24))
+  session.send_keys("\r\r", uses_alt: false)
+  rows = render(edit session, edit app).text().lines().map(row => row.words().list().join(" "))
+  for at, end in ["3 Swapped digits", "1 Swapped digits", "2 Look-alike digit"] {
+    expect rows[4 + at].starts_with("{start}{end}")
+  }
+}
+
 test "the chosen shelf is drawn, with the place to look" {
   screen = screen_after("/hazan\r\r{down}")
   expect screen.contains("2 of 6. Shelf B1: 600 to 629") and screen.contains("▲ look here")
