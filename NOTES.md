@@ -41,6 +41,8 @@
   it, as `J E A` and `J E Z` do from `J E`. The next word is the author. They also decide if a label
   starts with such a prefix, has other words, and ends in a whole number, as `FIC ODA no.100` does.
 - If several slips lead to one shelf, it names the likeliest.
+- The shelves to check are named in full, unless that leaves no room for the slip. The lists of books
+  cut a shelf's name at 16 columns.
 - Cells are separated by commas, semicolons, tabs or bars, whichever the header has.
 - The first mistake in a file stops the program with exit code 1. An unknown status, a blank title
   and a missing call number are mistakes. A blank author or a blank row isn't. The encoding is

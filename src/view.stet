@@ -12,6 +12,8 @@ const heading = Style { bold: true, color: :cyan }
 // The rows that the list of suggestions leaves for its header and for the picture below it.
 const rows_beside_suggestions = 15
 
+const slip_width = 21
+
 table Column  | title: Str {
   shelf       | "Shelf"
   call_number | "Call number"
@@ -91,8 +93,9 @@ fn places_screen(edit app: App, places: Places) {
     ui.text("No single slip leads to another shelf.")
     ui.spacer()
   } else {
-    ui.with_size((_, rows) => {
-      app.select_place(suggestion_table(app, places, max(rows - rows_beside_suggestions, 2)))
+    ui.with_size((columns, rows) => {
+      max_rows = max(rows - rows_beside_suggestions, 2)
+      app.select_place(suggestion_table(app, places, columns, max_rows))
       ui.separator()
       chosen_place(app.library, places)
     })
@@ -109,10 +112,16 @@ fn chosen_place(library: Library, places: Places) {
 }
 
 // Returns the selected row.
-fn suggestion_table(app: App, places: Places, max_rows: Size) -> Size {
+fn suggestion_table(app: App, places: Places, screen_width: Size, max_rows: Size) -> Size {
+  // Shelves' names often differ only at the end, so they're cut only to make room for the slip.
+  longest = places.suggestions
+      .map(found => tui.display_width(app.library.shelves.all[found.shelf].name))
+      .max()
+    else 0
+  name_width = min(longest, screen_width - slip_width - 3)  // 3 for the gaps and the scroll bar
   columns = [
-    ui.TableColumn { title: "Check", width: column_width(app, :shelf) },
-    ui.TableColumn { title: "Slip", width: :fixed(21) },
+    ui.TableColumn { title: "Check", width: :fixed(max(name_width, 6)) },
+    ui.TableColumn { title: "Slip", width: :fixed(slip_width) },
     ui.TableColumn { title: "What happened" },
   ]
   ui.table_list(
