@@ -11,7 +11,7 @@ const digits_and_slashes = ascii_set("0123456789/")
 type Fraction = Text where it.bytes.all(byte => byte.is_digit()) and it.bytes.last() != '0'
 
 // One word or number of a call number, which sorts by these fields in turn. A number has no
-// letters, so numbers come before words.
+// letters, so numbers come before words. A word is all in `letters`, even if it has digits.
 pub type Part {
   pub readonly letters: Text = "",
   pub readonly whole: Int = 0,

@@ -114,10 +114,9 @@ fn chosen_place(library: Library, places: Places) {
 // Returns the selected row.
 fn suggestion_table(app: App, places: Places, screen_width: Size, max_rows: Size) -> Size {
   // Shelves' names often differ only at the end, so they're cut only to make room for the slip.
-  longest = places.suggestions
-      .map(found => tui.display_width(app.library.shelves.all[found.shelf].name))
-      .max()
-    else 0
+  shelves = app.library.shelves.all
+  longest = places.suggestions.map(found => tui.display_width(shelves[found.shelf].name)).max()
+    else panic("the table is shown only if there are suggestions")
   name_width = min(longest, screen_width - slip_width - 3)  // 3 for the gaps and the scroll bar
   columns = [
     ui.TableColumn { title: "Check", width: :fixed(max(name_width, 6)) },
