@@ -8,8 +8,19 @@
 - **Which places are "most likely"?** There are no figures to go by, so the order of the slips is a
   judgment. README.md lists it.
 - **Can a comma or a space be part of a number?** Today each ends it, as in `v.1,2` or `914.5 2024`.
-  So `641,5945` is read as 641 and then 5945, and stands after `641,6`. A library that writes decimal
-  commas would need that changed.
+  So `641,5945` is read as 641 and then 5945, and with no warning goes on the shelf for 641.
+  `641.594 5` stands before `641.5941`. They could be read as one number, or be refused.
+- **What are letters that touch digits?** At the start of a label they're a prefix and a number, so
+  a label that's only a mark, `S54`, stands after `S6`. Later they're an author's mark, so `v10`
+  stands before `v2`, and `REF q641.5` stands apart from `REF q 641.5` and has no slips in its
+  digits. Each could be read the other way, but the spelling alone doesn't say which is meant.
+- **Should a shelf resume after one that's inside its range?** With `FIC N` to `FIC P`, and then
+  `FIC PAT` to `FIC PAT`, FIC PIC has no shelf, and the screen says that no range covers it. It
+  could go on the first shelf, which would then have a hole, or such ranges could be refused.
+- **Should a real cell that looks like two stray quotes be accepted?** A note of several lines with
+  just the wrong commas stops the load until it's edited. Accepting it could hide books silently.
+- **Where should Esc leave a search?** It goes to the selected book, or to the top if there's none,
+  so `/` and then Esc loses the place. It could go back to where browsing was.
 
 ## Rules that must always hold
 1. Digits after the decimal point sort as a fraction: 641.5945 stands before 641.6.
@@ -21,11 +32,13 @@
 
 ## Other rules
 - Call numbers with no prefix come first, and then the collections alphabetically.
-- Case, accents, punctuation and spare zeros don't affect the order. A volume or a year sorts as a
-  whole number, and the digits of an author's mark, as in S54, sort as a fraction. Letters after
-  them only break a tie, so S54m stands before S541.
+- Case, accents and a number's spare zeros don't affect the order or the ranges, so one that ends at
+  `641.50` takes in 641.55. A volume or a year that's a word of its own sorts as a whole number.
+- The digits of an author's mark, as in S54, sort as a fraction. Letters after them only break a
+  tie, so S54m stands before S541.
 - Punctuation parts words as a space does, so `J/FIC` and `N/F` are two words each. An apostrophe
-  doesn't, and nor does a slash at or after a decimal point, as in `641/.5/945`.
+  doesn't, and nor does a slash at or after a decimal point, as in `641/.5/945`. A point between
+  digits is always a decimal point.
 - Copies with the same call number keep the order that they have in the file.
 - Browsing lists only the books that are in. A search finds them all and shows their status, and one
   that isn't in is drawn as an outline when it's opened. A book that's away isn't a landmark either.
@@ -41,8 +54,8 @@
   it, as `J E A` and `J E Z` do from `J E`. The next word is the author. They also decide if a label
   starts with such a prefix, has other words, and ends in a whole number, as `FIC ODA no.100` does.
 - If several slips lead to one shelf, it names the likeliest.
-- The shelves to check are named in full, unless that leaves no room for the slip. The lists of books
-  cut a shelf's name at 16 columns.
+- The shelves to check are named in full, unless that leaves no room for the slip. The lists of
+  books cut a shelf's name at 16 columns.
 - Cells are separated by commas, semicolons, tabs or bars, whichever the header has.
 - The first mistake in a file stops the program with exit code 1. An unknown status, a blank title
   and a missing call number are mistakes. A blank author or a blank row isn't. The encoding is

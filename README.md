@@ -73,8 +73,10 @@ They cover the calls that return, so they don't rule out a crash.
 
 ## What's only tested
 - Reading the files, and the line that's named for a mistake. Generated files check that good rows
-  all load, and that the first bad one is reported.
+  all load, that the first bad one is reported, and that stray quotes don't hide rows.
 - Splitting a label, or a misread one, into its parts, and telling its prefixes from its author.
+- The order of authors' marks, such as S54m, and of a number that touches a second prefix, as in
+  REF q641.5. The proof about fractions doesn't cover those.
 - What the end of a range takes in, and that valid ranges are accepted.
 - For a missed decimal point, which books are compared, and which of two seems smaller.
 - Searching, moving about, and the screens: that each shows the right list or place, how wide a
