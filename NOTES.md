@@ -51,8 +51,10 @@
   overlap further, run backward, start alike or share a name are refused.
 - The words before a Dewey number are prefixes. Without one, the shelves decide: a word is a prefix
   if the first or last call number of a range starts with it, or if both ends of a range go on from
-  it, as `J E A` and `J E Z` do from `J E`. The next word is the author. They also decide if a label
-  starts with such a prefix, has other words, and ends in a whole number, as `FIC ODA no.100` does.
+  it, as `J E A` and `J E Z` do from `J E`. The next word is the author.
+- A number with three digits before any point is a Dewey number, unless it follows `v` or `vol`, or
+  it's a whole number that ends a label after a prefix and an author. So `FIC ODA no.100` is a
+  novel, but the 100 in `FIC ODA no.100 c.2` is taken for Dewey.
 - If several slips lead to one shelf, it names the likeliest.
 - The shelves to check are named in full, unless that leaves no room for the slip. The lists of
   books cut a shelf's name at 16 columns.
