@@ -29,9 +29,11 @@ pub fn library_of(labels: [Str], ranges: [Str]) -> Library {
   Library.new(books, shelves_of(ranges))
 }
 
+pub fn library_in(holdings: Str, shelves: Str) -> Library {
+  Library.new(csv_files.read_holdings(holdings), csv_files.read_shelves(shelves))
+}
+
 const sample_holdings: Str = embed "../sample/holdings.csv"
 const sample_shelves: Str = embed "../sample/shelves.csv"
 
-pub fn sample_library() -> Library {
-  Library.new(csv_files.read_holdings(sample_holdings), csv_files.read_shelves(sample_shelves))
-}
+pub fn sample_library() -> Library { library_in(sample_holdings, sample_shelves) }

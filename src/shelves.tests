@@ -31,9 +31,14 @@ test "where two ranges meet, the later shelf takes over" {
   expect shelf_for("641.5 ABE", ["600-641.5", "641.5 M-699"]) == "600-641.5"
 }
 
-test "a shelf doesn't resume after a later one has taken over" {
-  expect shelf_for("599.4", ["500-599", "599.5-599.6"]) == "500-599"
-  expect shelf_for("599.7", ["500-599", "599.5-599.6"]) == "none"
+test "a shelf resumes after one that's inside its range" {
+  ranges = ["500-599", "599.5-599.6", "599.63-599.63"]
+  expect shelf_for("599.4", ranges) == "500-599"
+  expect shelf_for("599.55", ranges) == "599.5-599.6"
+  expect shelf_for("599.635", ranges) == "599.63-599.63"
+  expect shelf_for("599.65", ranges) == "599.5-599.6"
+  expect shelf_for("599.7", ranges) == "500-599"
+  expect shelf_for("600", ranges) == "none"
 }
 
 test "ranges that can't be right are refused" {

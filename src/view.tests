@@ -1,6 +1,6 @@
 // A Session runs the view with no terminal.
 import ./csv_files
-import ./helpers { library_of, sample_library }
+import ./helpers { library_in, library_of, sample_library }
 import ./library { Book }
 import ./model { Holdings, Sides }
 
@@ -19,9 +19,11 @@ fn frame_after(library: Library, keys: Str) -> tui.Frame {
   render(edit session, edit app)
 }
 
-fn selected_after(keys: Str) -> Text {
-  ui.highlighted_text(frame_after(sample_library(), keys)).words().list().join(" ")
+fn selected_in(library: Library, keys: Str) -> Text {
+  ui.highlighted_text(frame_after(library, keys)).words().list().join(" ")
 }
+
+fn selected_after(keys: Str) -> Text { selected_in(sample_library(), keys) }
 
 // The screen's rows, with single spaces between their words.
 fn rows_after(library: Library, keys: Str) -> List<Text> {
@@ -99,6 +101,47 @@ test "going deeper lists the other shelves, each with its slip" {
     "A4 Look-alike digit read as 541.5945 HAZ",
   ]
   expect selected_after("/matilda\r\r") == "Fiction 1 Overlooked prefix read as FIC DAH"
+}
+
+// Patterson has a shelf of his own, inside the range of F1.
+fn library_with_inner_shelf() -> Library {
+  holdings = """
+    call number,title,author,status
+    FIC NES,Snowman,,in
+    FIC PAT,Cross,,in
+    FIC PIC,Small Great Things,,in
+    FIC PRA,Mort,,in
+    FIC RAN,Knots,,in
+    """
+  library_in(holdings, "shelf,first,last\nF1,FIC N,FIC P\nF2,FIC PAT,FIC PAT\nF3,FIC Q,FIC Z")
+}
+
+test "a shelf with another inside it comes up twice, and Left and Right stop at each change" {
+  library = library_with_inner_shelf()
+  expect rows_after(library, "")[4..9] == [
+    "F1 FIC NES Snowman",
+    "F2 FIC PAT Cross",
+    "F1 FIC PIC Small Great Things",
+    "F1 FIC PRA Mort",
+    "F3 FIC RAN Knots",
+  ]
+  for presses, title in ["Snowman", "Cross", "Small Great Things", "Knots"] {
+    expect selected_in(library, right.repeat(presses)).ends_with(title)
+    expect selected_in(library, right.repeat(3) + left.repeat(3 - presses)).ends_with(title)
+  }
+}
+
+test "the books on both sides of an inner shelf stand together" {
+  rows = rows_after(library_with_inner_shelf(), "/small\r")
+  expect rows[2] == "Shelf F1: FIC N to FIC P"
+  expect rows.has("█│ NES │║ PIC ║│ PRA │█")
+}
+
+test "a slip can lead to the part of a shelf that follows an inner one" {
+  rows = rows_after(library_with_inner_shelf(), "/cross\r\r")
+  expect rows[4] == "F1 Swapped letters read as FIC PTA"
+  expect rows[6] == "1 of 1. Shelf F1: FIC N to FIC P"
+  expect rows.has("█│ NES ││ PIC ││ PRA │╎ PAT ╎█")
 }
 
 // One book, whose slips lead to three other shelves. Each shelf's name is `start` and a digit.
