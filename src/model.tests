@@ -39,29 +39,36 @@ fn Label.key(self) -> Text {
 
 fn spaced(words: [Text]) -> Text { words.filter(word => not word.is_empty()).join(" ") }
 
-// Each shelf's name and range, then its first key and the first that's beyond it. There are gaps.
-const shelves: [(Str, Str, Str); 16] = [
+// Each shelf's name and range, then its first key and the first that's beyond it. There are gaps,
+// and shelves inside others.
+const shelves: [(Str, Str, Str); 21] = [
   ("400-599", "400", "600"),
   ("600-614.5", "600", "6146"),
+  ("614.51-614.56", "61451", "61457"),
   ("614.6-619", "6146", "620"),
   ("640-641.1", "640", "6412"),
   ("641.5-641.58", "6415", "64159"),
   ("641.59-641.6", "64159", "6417"),
+  ("641.61-641.65", "64161", "64166"),
+  ("641.651-641.656", "641651", "641657"),
   ("641.8-699", "6418", "700"),
   ("FIC A-FIC AM", "FIC A", "FIC AN"),
   ("FIC AZ-FIC Z", "FIC AZ", "FID"),
+  ("FIC ZA-FIC ZA", "FIC ZA", "FIC ZB"),
   ("J 600-J 641.5", "J 600", "J 6416"),
   ("J 641.6-J 999", "J 6416", "J A"),
   ("J E A-J E MA", "J E A", "J E MB"),
   ("J E MM-J E Z", "J E MM", "J F"),
   ("J FIC A-J FIC M", "J FIC A", "J FIC N"),
+  ("J FIC MA-J FIC MM", "J FIC MA", "J FIC MN"),
   ("REF 600-REF 641.1", "REF 600", "REF 6412"),
   ("REF 641.5-REF 999", "REF 6415", "REF A"),
 ]
 
+// Of the ranges that cover it, the one that starts last.
 fn Label.shelf(self) -> Size? {
   key = @key()
-  shelves.find_where(((_, first, beyond)) => first <= key[..] < beyond)
+  shelves.find_last_where(((_, first, beyond)) => first <= key[..] < beyond)
 }
 
 pub data Copy { title: Text, label: Label, status: Status }

@@ -64,6 +64,9 @@ fn overlaps(shelf: Shelf, next: Shelf) -> Bool {
 
 // Returns the position of the last shelf that starts at or before `call`, if that one covers it.
 pub fn Shelves.find(self, call: CallNumber) -> Size? {
+  // Nobody is told that a call number has no shelf while a range covers it.
+  claim (result is none) == @all.all(shelf => not shelf.covers(call))
+
   claim if result is some(at) { at < @all.size and @all[at].covers(call) }
   claim if result is some(at) {
     every later in @all[at + 1..] { call.is_before(later.first) }

@@ -48,3 +48,45 @@ test "ranges that can't be right are refused" {
   expect shelves_of(["600-600", "600-699"]) fails :overlap(_, _)
   expect shelves_of(["600-699", "600-699"]) fails :same_name(_, _)
 }
+
+// The digits after the point in a number from 5 to 5.333. There are few, so that ranges often nest.
+type Digit = Int where 1 <= it <= 3
+type Decimals = List<Digit> where it.size <= 3
+
+fn label_of(decimals: Decimals) -> Text { "5.{decimals.map(digit => "{digit}").join("")}" }
+
+// The thousandths from this number up to the first that doesn't begin with it.
+fn span(decimals: Decimals) -> (Int, Int) {
+  var start = 0, step = 1000
+  for digit in decimals {
+    step /= 10
+    start += digit * step
+  }
+
+  (start, start + step)
+}
+
+data Range { first: Decimals, last: Decimals }
+
+fn Range.name(self) -> Text { "{label_of(@first)}-{label_of(@last)}" }
+
+fn are_accepted(ranges: [Range]) -> Bool {
+  names = ranges.map(range => range.name())
+  _ = shelves_of(names.map(name => name[..])) catch _ { return false }
+  true
+}
+
+test "of the ranges that cover a number, the one that starts last gets it" (drawn: List<Range>) {
+  var ranges = List<Range>()
+  for range in drawn {
+    if are_accepted(ranges + [range]) { ranges.push(range) }
+  }
+
+  names = ranges.map(range => range.name())
+  for number in 0..400 {
+    covering = ranges.filter(range => span(range.first).0 <= number < span(range.last).1)
+    latest = covering.max_by(range => span(range.first).0)
+    expect shelf_for("5.{number.zero_pad(3)}", names.map(name => name[..]))
+      == (latest?.name() else "none")
+  }
+}
