@@ -14,9 +14,6 @@
   a label that's only a mark, `S54`, stands after `S6`. Later they're an author's mark, so `v10`
   stands before `v2`, and `REF q641.5` stands apart from `REF q 641.5` and has no slips in its
   digits. Each could be read the other way, but the spelling alone doesn't say which is meant.
-- **Should a shelf resume after one that's inside its range?** With `FIC N` to `FIC P`, and then
-  `FIC PAT` to `FIC PAT`, FIC PIC has no shelf, and the screen says that no range covers it. It
-  could go on the first shelf, which would then have a hole, or such ranges could be refused.
 - **Should a real cell that looks like two stray quotes be accepted?** A note of several lines with
   just the wrong commas stops the load until it's edited. Accepting it could hide books silently.
 - **Where should Esc leave a search?** It goes to the selected book, or to the top if there's none,
@@ -25,10 +22,12 @@
 ## Rules that must always hold
 1. Digits after the decimal point sort as a fraction: 641.5945 stands before 641.6.
 2. A book that's on loan is never shown as a landmark.
-3. The spines beside a book are the ones that should stand there, in order, with none skipped.
+3. The spines beside a book are the ones that should stand on that shelf, in order, with none
+   skipped.
 4. I'm never sent to the same shelf twice, or back to the shelf where the book belongs.
 5. Each suggested shelf names one slip, and that slip alone really leads there.
 6. A mistake in my files is reported with its line. No book is silently dropped or guessed at.
+7. I'm told that a call number has no shelf only when no range covers it.
 
 ## Other rules
 - Call numbers with no prefix come first, and then the collections alphabetically.
@@ -46,9 +45,12 @@
   and apostrophes.
 - Shelves may leave gaps. A book in a gap is listed with no shelf, and is drawn among its nearest
   neighbors. A slip that leads into a gap isn't suggested.
-- A shelf may start where another ends, and the later one then takes over from its first call
-  number for good: with `500` to `599` and `599.5` to `599.6`, 599.7 is in a gap. Ranges that
-  overlap further, run backward, start alike or share a name are refused.
+- A shelf may start at or after another's last call number, even inside what that takes in. Ranges
+  that overlap further, run backward, start alike or share a name are refused.
+- A misread call number gets its shelf just as a book does.
+- A shelf's spines are its own books alone, so those on both sides of an inner shelf stand together.
+  Browsing stays in call number order, so the outer shelf comes up twice, and Left and Right stop
+  at each change of shelf.
 - The words before a Dewey number are prefixes. Without one, the shelves decide: a word is a prefix
   if the first or last call number of a range starts with it, or if both ends of a range go on from
   it, as `J E A` and `J E Z` do from `J E`. The next word is the author.

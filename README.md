@@ -25,7 +25,9 @@ Both are CSV in UTF-8, with a header. Columns may be in any order, and others ar
   is `in` (or available, checked in, on shelf), `on loan` (or out, checked out, overdue) or `away`
   (or missing, lost, in transit, on hold, repair).
 - **Shelves** has `shelf`, `first` and `last`. A range takes in all that begins with its last call
-  number, so `500` to `599` has 599.75, and `FIC A` to `FIC D` has FIC DICKENS.
+  number, so `500` to `599` has 599.75, and `FIC A` to `FIC D` has FIC DICKENS. Of the ranges that
+  cover a call number, the one that starts last gets it. So `FIC PAT` to `FIC PAT` takes Patterson
+  out of `FIC N` to `FIC P`, which keeps FIC PIC.
 
 ## The slips, likeliest first
 | Slip | Example |
@@ -48,8 +50,9 @@ They cover the calls that return, so they don't rule out a crash.
   copies keep their order.
 - Sorting the shelves loses none. No two have the same name, and none starts before the last call
   number of the one ahead of it.
-- A call number goes on the last shelf that starts at or before it, if that range covers it, and
-  otherwise on none. Whatever stands between two books of one shelf belongs on that shelf too.
+- Of the ranges that cover a call number, the one that starts last gets it. It has no shelf only if
+  no range covers it. Whatever stands between two books of one shelf belongs on that shelf too, or
+  on one that starts later.
 - After any keys, the list for browsing has every book that's in, once, in order, and no other.
 
 **Landmarks**

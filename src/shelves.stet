@@ -4,14 +4,20 @@ import ./call_number { CallNumber, Part }
 // `line` is where the shelf is in its file.
 pub data Shelf { name: Text, first: CallNumber, last: CallNumber, line: Size }
 
-// A range takes in all that begins with its last call number, so 500 to 599 has 599.75.
 pub fn Shelf.covers(self, call: CallNumber) -> Bool {
-  not call.is_before(@first) and (not @last.is_before(call) or call.begins_with(@last))
+  not call.is_before(@first) and @reaches(call)
+}
+
+// A range takes in all that begins with its last call number, so 500 to 599 has 599.75.
+fn Shelf.reaches(self, call: CallNumber) -> Bool {
+  not @last.is_before(call) or call.begins_with(@last)
 }
 
 pub type Conflict = backward(Shelf) | overlap(Shelf, Shelf) | same_name(Shelf, Shelf)
 
-pub type Shelves { pub readonly all: List<Shelf> }
+// For a call number that's beyond shelf i, only the first `fallbacks[i]` shelves are left to try.
+// Without that, each book in a gap would be tried on every earlier shelf.
+pub type Shelves { pub readonly all: List<Shelf>, fallbacks: List<Size> }
   // They're in call number order.
   claim every i in 0..@all.size {
     every j in i + 1..@all.size { not @all[j].first.is_before(@all[i].first) }
@@ -27,6 +33,15 @@ pub type Shelves { pub readonly all: List<Shelf> }
   claim every i in 1..@all.size {
     @all[i - 1].first.is_before(@all[i].first) and not @all[i].first.is_before(@all[i - 1].last)
   }
+
+  claim @fallbacks.size == @all.size and are_safe(@fallbacks, @all)
+
+// Each shelf's fallback passes over only shelves that end before it does.
+spec fn are_safe(fallbacks: [Size], all: [Shelf]) -> Bool {
+  fallbacks.size <= all.size and every at in 0..fallbacks.size {
+    fallbacks[at] <= at and every i in fallbacks[at]..at { not all[i].reaches(all[at].last) }
+  }
+}
 
 pub fn Shelves.new(take all: List<Shelf>) -> Shelves {
   // No shelf is lost or repeated.
@@ -54,7 +69,14 @@ pub fn Shelves.new(take all: List<Shelf>) -> Shelves {
     if overlaps(all[at - 1], all[at]) { fail Conflict.overlap(all[at - 1], all[at]) }
   }
 
-  Shelves { all }
+  var fallbacks = List<Size>()
+  for at, shelf in all {
+    invariant fallbacks.size == at and are_safe(fallbacks, all)
+
+    fallbacks.push(count_to_last_reaching(all, fallbacks, at, shelf.last))
+  }
+
+  Shelves { all, fallbacks }
 }
 
 // A shelf may start at the call number where the one before it ends, as signs often say.
@@ -62,20 +84,14 @@ fn overlaps(shelf: Shelf, next: Shelf) -> Bool {
   next.first.is_before(shelf.last) or next.first.parts == shelf.first.parts
 }
 
-// Returns the position of the last shelf that starts at or before `call`, if that one covers it.
+// Of the shelves whose ranges cover `call`, returns the position of the one that starts last.
 pub fn Shelves.find(self, call: CallNumber) -> Size? {
   // Nobody is told that a call number has no shelf while a range covers it.
   claim (result is none) == @all.all(shelf => not shelf.covers(call))
 
   claim if result is some(at) { at < @all.size and @all[at].covers(call) }
   claim if result is some(at) {
-    every later in @all[at + 1..] { call.is_before(later.first) }
-  }
-
-  claim every at in 0..@all.size {
-    if @all[at].covers(call) and (at + 1 == @all.size or call.is_before(@all[at + 1].first)) {
-      result == at
-    }
+    every later in at + 1..@all.size { not @all[later].covers(call) }
   }
 
   prove every i in 0..@all.size {
@@ -85,11 +101,41 @@ pub fn Shelves.find(self, call: CallNumber) -> Size? {
   }
 
   started = @all.partition_point(shelf => not call.is_before(shelf.first))
-  if started > 0 and @all[started - 1].covers(call) { started - 1 } else { none }
+  count = count_to_last_reaching(@all, @fallbacks, started, call)
+  if count > 0 { count - 1 } else { none }
 }
 
-// A shelf has no holes: whatever stands between two of its books belongs on it too.
-pub proof fn shelf_has_no_holes(
+// Counts the first `limit` shelves, up to and including the last of them that reaches `call`.
+fn count_to_last_reaching(all: [Shelf], fallbacks: [Size], limit: Size, call: CallNumber) -> Size {
+  proved require limit <= fallbacks.size and are_safe(fallbacks, all)
+  claim result <= limit and (result == 0 or all[result - 1].reaches(call))
+  claim every i in result..limit { not all[i].reaches(call) }
+
+  var count = limit
+  while count > 0 and not all[count - 1].reaches(call) {
+    invariant count <= limit and every i in count..limit { not all[i].reaches(call) }
+
+    prove every i in fallbacks[count - 1]..count { not all[i].reaches(call) } by {
+      reaches_all_before(all[i], all[count - 1].last, call)
+    }
+
+    count = fallbacks[count - 1]
+  }
+
+  count
+}
+
+proof fn reaches_all_before(shelf: Shelf, earlier: CallNumber, call: CallNumber) {
+  require not call.is_before(earlier)
+  claim if shelf.reaches(call) { shelf.reaches(earlier) }
+
+  if shelf.reaches(call) and shelf.last.is_before(earlier) {
+    call_number.beginnings_stand_together(shelf.last, earlier, call)
+  }
+}
+
+// Whatever stands between two books of a shelf belongs on it too, or on one that starts later.
+pub proof fn only_later_shelves_make_holes(
   shelves: Shelves,
   a: CallNumber,
   b: CallNumber,
@@ -97,10 +143,9 @@ pub proof fn shelf_has_no_holes(
   at: Size,
 ) {
   require not b.is_before(a), not c.is_before(b), shelves.find(a) == at, shelves.find(c) == at
-  claim shelves.find(b) == at
+  claim shelves.find(b) is some(between) and between >= at
 
-  last = shelves.all[at].last
-  if last.is_before(b) { call_number.beginnings_stand_together(last, b, c) }
+  reaches_all_before(shelves.all[at], b, c)
 }
 
 // Whether some shelf's range starts or ends in a collection with this prefix, such as J or FIC.
