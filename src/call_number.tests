@@ -35,8 +35,16 @@ test "the letters after an author's mark count only once its digits are the same
   expect is_in_order(["813 S5z", "813 S54", "813 S54 v.2", "813 S54a", "813 S54m", "813 S541a"])
 }
 
-test "a comma ends a number, and isn't a decimal point" {
-  expect is_in_order(["641,6", "641,5945", "641.1"])
+test "a comma between two digits is a decimal point" {
+  expect is_in_order(["641.1", "641,5945", "641,6", "641,86"])
+  expect is_in_order(["FIC TOL v.1", "FIC TOL v.1,2", "FIC TOL v.3", "FIC TOL v.10,11"])
+}
+
+test "any other comma parts words" {
+  expect is_in_order(["914, 2024", "914.1"])
+  expect call(each("914, 2024", "914 ,2024", "914,,2024", "914',2024", "914,'2024")).words()
+    == ["914", "2024"]
+  expect call(",641,ROS,2,").words() == ["641", "ROS", "2"]
 }
 
 test "case, accents, spacing and spare zeros don't move a book" {

@@ -144,6 +144,34 @@ test "a slip can lead to the part of a shelf that follows an inner one" {
   expect rows.has("█│ NES ││ PIC ││ PRA │╎ PAT ╎█")
 }
 
+test "a spreadsheet's decimal commas are read as points, and shown as they were written" {
+  holdings = """
+    call number;title;author;status
+    641,5945 HAZ;Pasta;;in
+    641.6 JON;Rice;;in
+    641,86 LEE;Cakes;;in
+    641,3 KAY;Food;;in
+    614,4 SNO;Cholera;;in
+    """
+  shelves = "shelf;first;last\nH;600;629\nA;641;641,4\nB;641,5;641,7\nC;641,8;641,9"
+  library = library_in(holdings, shelves)
+  expect rows_after(library, "")[4..9] == [
+    "H 614,4 SNO Cholera",
+    "A 641,3 KAY Food",
+    "B 641,5945 HAZ Pasta",
+    "B 641.6 JON Rice",
+    "C 641,86 LEE Cakes",
+  ]
+
+  rows = rows_after(library, "/pasta\r\r")
+  expect rows[4..7] == [
+    "C Missed decimal point as a whole number, it follows 641,86 LEE",
+    "H Swapped digits read as 614.5945 HAZ",
+    "A Ignored decimals read as 641 HAZ",
+  ]
+  expect rows[8] == "1 of 3. Shelf C: 641,8 to 641,9"
+}
+
 // One book, whose slips lead to three other shelves. Each shelf's name is `start` and a digit.
 fn library_with_names(start: Str) -> Library {
   rows = "{start}1,400,499\n{start}2,500,599\n{start}3,600,629\n{start}4,630,699"
