@@ -75,6 +75,33 @@ test "any punctuation between words parts them as a space does" (words: List<(Br
   expect call("REF{punctuated}").words() == "REF{spaced}".words().map(word => "{word}")
 }
 
+table Piece  | text: Str | is_digit: Bool {
+  zero       | "0"       | true
+  five       | "5"       | true
+  wide_six   | "６"      | true
+  letter     | "S"       | false
+  comma      | ","       | false
+  point      | "."       | false
+  space      | " "       | false
+  slash      | "/"       | false
+  apostrophe | "'"       | false
+}
+
+test "a comma is read as a point between digits, and as a space anywhere else" (
+  pieces: List<Piece>,
+) {
+  start = each("641", "J", "REF q641", "FIC TOL v.1")
+  var written: Text = start, meant: Text = start, follows_digit = start != "J"
+  for at, piece in pieces {
+    is_between_digits = follows_digit and pieces.get(at + 1)?.is_digit == true
+    written += piece.text
+    meant += if piece is not :comma { piece.text } else if is_between_digits { "." } else { " " }
+    follows_digit = piece.is_digit
+  }
+
+  expect split_words(written) == split_words(meant)
+}
+
 test "the marks where a number may be shortened don't change it" (pieces: List<Digit>) {
   mark = each("/", "'", "′")
   marked = pieces.map(digit => "{mark}{digit}").join("")

@@ -134,3 +134,31 @@ test "each book's places and landmarks agree with a model of a whole library" (h
     expect places == model.places(copies, sought)
   }
 }
+
+// Each book in order, with its shelf and the places to check for it.
+fn all_places(library: Library) -> List<(Text, Spot, List<(Kind, Spot)>)> {
+  List.filled_by(
+    library.books.size,
+    id => (
+      library.books[id].title,
+      landmarks.proper_spot(library, id),
+      for_book(library, id).map(found => (found.slip.kind, found.spot(library))),
+    ),
+  )
+}
+
+test "a comma for a decimal point changes no book's place or shelves to check" (
+  holdings: Holdings,
+  has_comma: [Bool; 12],
+) {
+  library = model.real_library(holdings)
+  var books = copy library.books
+  for id, edit book in books {
+    if has_comma[id] { book.call = helpers.call(book.call.label.replace(".", ",")) }
+  }
+
+  point = each(".", ",")
+  ranges = library.shelves.all.map(shelf => shelf.name.replace(".", point))
+  rewritten = Library.new(books, helpers.shelves_of(ranges.map(range => range[..])))
+  expect all_places(rewritten) == all_places(library)
+}
