@@ -7,9 +7,6 @@
   a whole number, or that the shelver stopped reading at the point. Both are tried, as two slips.
 - **Which places are "most likely"?** There are no figures to go by, so the order of the slips is a
   judgment. README.md lists it.
-- **Can a comma or a space be part of a number?** Today each ends it, as in `v.1,2` or `914.5 2024`.
-  So `641,5945` is read as 641 and then 5945, and with no warning goes on the shelf for 641.
-  `641.594 5` stands before `641.5941`. They could be read as one number, or be refused.
 - **What are letters that touch digits?** At the start of a label they're a prefix and a number, so
   a label that's only a mark, `S54`, stands after `S6`. Later they're an author's mark, so `v10`
   stands before `v2`, and `REF q641.5` stands apart from `REF q 641.5` and has no slips in its
@@ -28,6 +25,7 @@
 5. Each suggested shelf names one slip, and that slip alone really leads there.
 6. A mistake in my files is reported with its line. No book is silently dropped or guessed at.
 7. I'm told that a call number has no shelf only when no range covers it.
+8. Writing a comma for a decimal point never changes a book's place or its shelves to check.
 
 ## Other rules
 - Call numbers with no prefix come first, and then the collections alphabetically.
@@ -38,6 +36,8 @@
 - Punctuation parts words as a space does, so `J/FIC` and `N/F` are two words each. An apostrophe
   doesn't, and nor does a slash at or after a decimal point, as in `641/.5/945`. A point between
   digits is always a decimal point.
+- A label is shown as it was written, but a misread one is spelled with a point: `641,5945` is
+  "read as 614.5945".
 - Copies with the same call number keep the order that they have in the file.
 - Browsing lists only the books that are in. A search finds them all and shows their status, and one
   that isn't in is drawn as an outline when it's opened. A book that's away isn't a landmark either.

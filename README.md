@@ -29,6 +29,11 @@ Both are CSV in UTF-8, with a header. Columns may be in any order, and others ar
   cover a call number, the one that starts last gets it. So `FIC PAT` to `FIC PAT` takes Patterson
   out of `FIC N` to `FIC P`, which keeps FIC PIC.
 
+In both files, a comma that's directly between two digits is read as a point, so `641,5945` is
+641.5945, and `v.1,2` stands between `v.1` and `v.3`. Any other comma parts words, as in
+`914, 2024`. Labels are shown as you wrote them. If commas also separate the cells, a cell that has
+one needs quotes.
+
 ## The slips, likeliest first
 | Slip | Example |
 |-|-|
@@ -78,6 +83,7 @@ They cover the calls that return, so they don't rule out a crash.
 - Reading the files, and the line that's named for a mistake. Generated files check that good rows
   all load, that the first bad one is reported, and that stray quotes don't hide rows.
 - Splitting a label, or a misread one, into its parts, and telling its prefixes from its author.
+  That includes reading a comma as a decimal point.
 - The order of authors' marks, such as S54m, and of a number that touches a second prefix, as in
   REF q641.5. The proof about fractions doesn't cover those.
 - What the end of a range takes in, and that valid ranges are accepted.

@@ -54,8 +54,10 @@ fn Part.begins_with(self, start: Part) -> Bool {
 pub fn CallNumber.words(self) -> List<Text> { split_words(@label) }
 
 fn split_words(label: Str) -> List<Text> {
+  folded = with_decimal_points(unicode.upper(text_search.fold(label)))
+
   // An apostrophe parts nothing, in O'BRIEN or in 641'.5.
-  plain = unicode.upper(text_search.fold(label)).replace("'", "").replace("’", "")
+  plain = folded.replace("'", "").replace("’", "")
   var words = List<Text>(), scanner = scan.new(plain)
   loop {
     _ = scanner.eat_chars_while(char => not is_letter_or_digit(char))
@@ -73,6 +75,18 @@ fn split_words(label: Str) -> List<Text> {
       words.push(word)
     }
   }
+}
+
+// Makes a point of each comma that's directly between two digits, as in 641,5945.
+fn with_decimal_points(take label: Text) -> Text {
+  var bytes = label.into_bytes()
+  for at in 1..bytes.size - 1 {
+    if bytes[at] == ',' and bytes[at - 1].is_digit() and bytes[at + 1].is_digit() {
+      bytes[at] = '.'
+    }
+  }
+
+  bytes.into_text() else panic("only ASCII was changed")
 }
 
 fn is_letter_or_digit(char: Char) -> Bool { char.is_digit() or unicode.is_letter(char) }

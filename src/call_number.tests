@@ -70,9 +70,16 @@ table Word | text: Str {
 }
 
 test "any punctuation between words parts them as a space does" (words: List<(Break, Word)>) {
-  punctuated = words.map(((gap, word)) => "{gap}{word.text.replace(" ", "{gap}")}").join("")
-  spaced = words.map(((_, word)) => " {word.text}").join("")
-  expect call("REF{punctuated}").words() == "REF{spaced}".words().map(word => "{word}")
+  var punctuated = "REF", spaced = "REF"
+  for (gap, word) in words {
+    // A comma between digits would be a decimal point, so that one has a space after it.
+    is_between_digits = punctuated[punctuated.size - 1].is_digit() and word.text[0].is_digit()
+    punctuated += if gap == ',' and is_between_digits { ", " } else { "{gap}" }
+    punctuated += word.text.replace(" ", "{gap}")
+    spaced += " {word.text}"
+  }
+
+  expect call(punctuated).words() == spaced.words().map(word => "{word}")
 }
 
 table Piece  | text: Str | is_digit: Bool {
