@@ -186,6 +186,39 @@ test "shelves with long names can be told apart in the list to check" {
   ]
 }
 
+// Three books, each on a shelf whose name is `start` and a digit.
+fn library_of_three(start: Str) -> Library {
+  library_in(
+    "call number,title,author,status\n641.5 A,One,,in\n700 B,Two,,in\n800 C,Three,,in",
+    "shelf,first,last\n{start}1,000,699\n{start}2,700,799\n{start}3,800,999",
+  )
+}
+
+test "shelves with long names can be told apart while browsing or searching" {
+  (keys, status) = each(("", ""), ("/", " in"))
+  expect rows_after(library_of_three("Adult Nonfiction "), keys)[4..7] == [
+    "Adult Nonfiction 1 641.5 A One{status}",
+    "Adult Nonfiction 2 700 B Two{status}",
+    "Adult Nonfiction 3 800 C Three{status}",
+  ]
+}
+
+test "a name that's too long for a list of books loses its middle" {
+  (keys, status) = each(("", ""), ("/", " in"))
+  expect rows_after(library_of_three("{"x".repeat(80)}Adult Nonfiction "), keys)[4..7] == [
+    "xxxxxxxxx…nfiction 1 641.5 A One{status}",
+    "xxxxxxxxx…nfiction 2 700 B Two{status}",
+    "xxxxxxxxx…nfiction 3 800 C Three{status}",
+  ]
+}
+
+test "a name that's too long for the list to check loses its middle" {
+  rows = rows_after(library_with_names("{"x".repeat(80)}Adult Nonfiction "), "\r\r")
+  for at, end in ["3 Swapped digits", "1 Swapped digits", "2 Look-alike digit"] {
+    expect rows[4 + at].starts_with("{"x".repeat(26)}…{"x".repeat(9)}Adult Nonfiction {end}")
+  }
+}
+
 type NameSize = Int where 0 <= it <= 60
 type Spare = Int where 0 <= it <= 40
 
