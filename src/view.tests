@@ -237,6 +237,46 @@ test "each shelf to check has its whole name and its slip, if the screen has roo
   }
 }
 
+type ScreenWidth = Int where 10 <= it <= 160
+
+// The first word of each of the first three rows in a list, without the mark for a row that's cut.
+fn names_listed(start: Str, keys: Str, columns: Size) -> List<Text> {
+  library = if keys == "\r\r" { library_with_names(start) } else { library_of_three(start) }
+  var app = App.new(library), session = ui.Session.new((columns, 40))
+  session.send_keys(keys, uses_alt: false)
+  rows = render(edit session, edit app).text().lines()
+  rows[4..7].map(row => "{row.trim().cut(' ').0.trim_suffix("…")}")
+}
+
+// A letter as it's written and as it's drawn, and the columns that it takes.
+const letters: [(Str, Str, Size); 4] = [
+  ("x", "x", 1),
+  ("架", "架", 2),
+  ("e\u{301}", "e\u{301}", 1),
+  ("\x01", "?", 1),
+]
+
+test "every list has a name in full if it takes a quarter of the screen" (columns: ScreenWidth) {
+  (letter, drawn, width) = each(letters)
+  (keys, digits) = each(("", "123"), ("/", "123"), ("\r\r", "312"))
+  count = (columns / 4 - 1) / width
+  expect names_listed(letter.repeat(count), keys, columns)
+    == digits.chars.map(digit => "{drawn.repeat(count)}{digit}")
+}
+
+test "every list keeps both ends of a name, at any width" (size: NameSize, columns: ScreenWidth) {
+  (letter, drawn, _) = each(letters)
+  (keys, digits) = each(("", "123"), ("/", "123"), ("\r\r", "312"))
+  for at, shown in names_listed("A{letter.repeat(size)}", keys, columns) {
+    name = "A{drawn.repeat(size)}{digits[at..at + 1]}"
+    if shown == name { continue }
+    (start, some(end)) = shown.cut_text("…") else panic("{shown} has lost its end")
+    expect not start.is_empty() and name.starts_with(start)
+    expect not end.is_empty() and name.ends_with(end)
+    expect not end.starts_with("\u{301}")
+  }
+}
+
 test "the chosen shelf is drawn, with the place to look" {
   screen = screen_after("/hazan\r\r{down}")
   expect screen.contains("2 of 6. Shelf B1: 600 to 629") and screen.contains("▲ look here")
