@@ -58,8 +58,9 @@
   it's a whole number that ends a label after a prefix and an author. So `FIC ODA no.100` is a
   novel, but the 100 in `FIC ODA no.100 c.2` is taken for Dewey.
 - If several slips lead to one shelf, it names the likeliest.
-- The shelves to check are named in full, unless that leaves no room for the slip. The lists of
-  books cut a shelf's name at 16 columns.
+- Every list shows a shelf's name in full if it takes no more than a quarter of the screen's width.
+  On a narrow screen the lists of books still give it up to 16 columns, and the list to check gives
+  it all that the slip leaves. A name that must be cut loses its middle.
 - Cells are separated by commas, semicolons, tabs or bars, whichever the header has.
 - The first mistake in a file stops the program with exit code 1. An unknown status, a blank title
   and a missing call number are mistakes. A blank author or a blank row isn't. The encoding is

@@ -88,8 +88,8 @@ They cover the calls that return, so they don't rule out a crash.
   REF q641.5. The proof about fractions doesn't cover those.
 - What the end of a range takes in, and that valid ranges are accepted.
 - For a missed decimal point, which books are compared, and which of two seems smaller.
-- Searching, moving about, and the screens: that each shows the right list or place, how wide a
-  spine is, and painting it.
+- Searching, moving about, and the screens: that each shows the right list or place, how much of
+  a shelf's name is listed, how wide a spine is, and painting it.
 
 src/model.tests is a plain library that has its own order, ranges and slips. Generated libraries are
 compared with it, down to the spines that are read back from each screen. test/run.stet runs the

@@ -1,5 +1,6 @@
 // Where the librarian is in the program, and how they can move. It knows nothing about the screen.
 import unicode
+import extra/tui
 import ./library { BookId, Library }
 import ./suggestions { Suggestion }
 
@@ -34,7 +35,7 @@ pub type App {
 pub fn App.new(take library: Library) -> App {
   App {
     longest_label: library.books.map(book => unicode.display_width(book.call.label)).max() else 0,
-    longest_shelf_name: library.shelves.all.map(shelf => unicode.display_width(shelf.name)).max()
+    longest_shelf_name: library.shelves.all.map(shelf => tui.display_width(shelf.name)).max()
       else 0,
     listed: Frozen.of(library.standing()),
     library: Frozen.of(library),

@@ -1,4 +1,5 @@
 // What the screen shows, and what each key does.
+import unicode
 import extra/term_ui as ui
 import extra/tui { Style }
 import ./app { App, Places }
@@ -14,6 +15,9 @@ const rows_beside_suggestions = 15
 
 const slip_width = 21
 
+// The columns that a list of books can spare for a shelf's name, even on a narrow screen.
+const usual_name_width = 16
+
 table Column  | title: Str {
   shelf       | "Shelf"
   call_number | "Call number"
@@ -26,15 +30,15 @@ const browse_columns: List<Column> = [:shelf, :call_number, :book_title, :author
 
 // This runs again after every key, so the state changes only inside a handler.
 pub fn show(edit app: App) {
-  ui.column(height: :fill, padding: (1, 0), () => match app.screen {
-    :list if app.query is some(query) => search_screen(edit app, query)
-    :list => browse_screen(edit app)
+  ui.with_size((width, _) => ui.column(height: :fill, padding: (1, 0), () => match app.screen {
+    :list if app.query is some(query) => search_screen(edit app, query, width)
+    :list => browse_screen(edit app, width)
     :book(id) => book_screen(edit app, id)
-    :places(places) => places_screen(edit app, places)
-  })
+    :places(places) => places_screen(edit app, places, width)
+  }))
 }
 
-fn browse_screen(edit app: App) {
+fn browse_screen(edit app: App, screen_width: Size) {
   ui.label("Where Is That Book", style: heading)
   if app.selected_book() is some(id) {
     ui.label(shelf_sign(app.library, app.library.homes[id]))
@@ -43,7 +47,7 @@ fn browse_screen(edit app: App) {
   }
 
   ui.separator()
-  book_table(edit app, browse_columns)
+  book_table(edit app, browse_columns, screen_width)
   if ui.is_pressed(:enter, help: "open") { app.go_deeper() }
   if ui.is_pressed(:char('/'), help: "search") { app.search("") }
   if ui.is_pressed(:left, help: "previous shelf") { app.select_previous_shelf() }
@@ -52,7 +56,7 @@ fn browse_screen(edit app: App) {
   ui.key_help()
 }
 
-fn search_screen(edit app: App, query: Str) {
+fn search_screen(edit app: App, query: Str, screen_width: Size) {
   // The input would take Enter for itself, and the help wouldn't list it.
   ui.overlay(:top_left, () => if ui.is_pressed(:enter, help: "open") { app.go_deeper() })
 
@@ -66,7 +70,7 @@ fn search_screen(edit app: App, query: Str) {
 
   ui.label("{app.listed.size.with_noun("book", "books")} found")
   ui.separator()
-  book_table(edit app, Column.all)
+  book_table(edit app, Column.all, screen_width)
   if ui.is_pressed(:escape, help: "back to the shelves") { app.go_back() }
   ui.key_help()
 }
@@ -86,16 +90,16 @@ fn book_screen(edit app: App, id: BookId) {
   leaving_keys(edit app)
 }
 
-fn places_screen(edit app: App, places: Places) {
+fn places_screen(edit app: App, places: Places, screen_width: Size) {
   book_heading(app.library, places.book)
   ui.separator()
   if places.suggestions.is_empty() {
     ui.text("No single slip leads to another shelf.")
     ui.spacer()
   } else {
-    ui.with_size((columns, rows) => {
+    ui.with_size((_, rows) => {
       max_rows = max(rows - rows_beside_suggestions, 2)
-      app.select_place(suggestion_table(app, places, columns, max_rows))
+      app.select_place(suggestion_table(app, places, screen_width, max_rows))
       ui.separator()
       chosen_place(app.library, places)
     })
@@ -113,13 +117,13 @@ fn chosen_place(library: Library, places: Places) {
 
 // Returns the selected row.
 fn suggestion_table(app: App, places: Places, screen_width: Size, max_rows: Size) -> Size {
-  // Shelves' names often differ only at the end, so they're cut only to make room for the slip.
   shelves = app.library.shelves.all
   longest = places.suggestions.map(found => tui.display_width(shelves[found.shelf].name)).max()
     else panic("the table is shown only if there are suggestions")
-  name_width = min(longest, screen_width - slip_width - 3)  // 3 for the gaps and the scroll bar
+  beside_slip = screen_width - slip_width - 5  // 5 for the margins, the gaps and the scroll bar
+  name_width = width_for_names(longest, beside_slip, screen_width)
   columns = [
-    ui.TableColumn { title: "Check", width: :fixed(max(name_width, 6)) },
+    ui.TableColumn { title: "Check", width: :fixed(name_width) },
     ui.TableColumn { title: "Slip", width: :fixed(slip_width) },
     ui.TableColumn { title: "What happened" },
   ]
@@ -129,14 +133,21 @@ fn suggestion_table(app: App, places: Places, screen_width: Size, max_rows: Size
     places.suggestions.size,
     places.selected,
     height: :fixed(1 + min(places.suggestions.size, max_rows)),
-    (row, column) => ui.label(suggestion_text(app.library, places.suggestions[row], column)),
+    (row, column) => ui.label(
+      suggestion_text(app.library, places.suggestions[row], column, name_width)
+    ),
   )
 }
 
-fn suggestion_text(library: Library, suggestion: Suggestion, column: Size) -> Text {
+fn suggestion_text(
+  library: Library,
+  suggestion: Suggestion,
+  column: Size,
+  name_width: Size,
+) -> Text {
   slip = suggestion.slip
   match column {
-    0 => library.shelves.all[suggestion.shelf].name
+    0 => shortened(library.shelves.all[suggestion.shelf].name, name_width)
     1 => slip.kind.title
     else => "{slip.kind.outcome} {slip.filed_as.label}"
   }
@@ -162,21 +173,25 @@ fn shelf_picture(library: Library, id: BookId, spot: Spot, look: spines.Look, ca
   ui.canvas((edit frame) => spines.draw(edit frame, library, id, near, look, caption))
 }
 
-fn book_table(edit app: App, columns: [Column]) {
+fn book_table(edit app: App, columns: [Column], screen_width: Size) {
+  name_width = width_for_names(app.longest_shelf_name, usual_name_width, screen_width)
   app.selected = ui.table_list(
     "books",
-    columns.map(column => ui.TableColumn { title: column.title, width: column_width(app, column) }),
+    columns.map(column => ui.TableColumn {
+      title: column.title,
+      width: column_width(app, column, name_width),
+    }),
     app.listed.size,
     app.selected,
     takes_focus: app.query is none,
-    (row, column) => ui.label(cell_text(app.library, app.listed[row], columns[column])),
+    (row, column) => ui.label(cell_text(app.library, app.listed[row], columns[column], name_width)),
   )
 }
 
 // These go by the whole library, so that the columns don't shift as the list scrolls.
-fn column_width(app: App, column: Column) -> ui.Length {
+fn column_width(app: App, column: Column, name_width: Size) -> ui.Length {
   match column {
-    :shelf => :fixed(app.longest_shelf_name.clamp(6, 16))
+    :shelf => :fixed(name_width)
     :call_number => :fixed(app.longest_label.clamp(11, 24))
     :book_title => :weighted(2)
     :author => :fill
@@ -184,15 +199,42 @@ fn column_width(app: App, column: Column) -> ui.Length {
   }
 }
 
-fn cell_text(library: Library, id: BookId, column: Column) -> Str {
+fn cell_text(library: Library, id: BookId, column: Column, name_width: Size) -> Text {
   book = library.books[id]
   match column {
-    :shelf => if library.homes[id] is some(at) { library.shelves.all[at].name } else { "(none)" }
+    :shelf => if library.homes[id] is some(at) {
+      shortened(library.shelves.all[at].name, name_width)
+    } else {
+      "(none)"
+    }
     :call_number => book.call.label
     :book_title => book.title
     :author => book.author
     :status => book.status.label
   }
+}
+
+// The width of a list's column of shelves. A name may take the `spare` columns, or a quarter of the
+// screen if that's more.
+fn width_for_names(longest: Size, spare: Int, screen_width: Size) -> Size {
+  wanted = max(min(longest, max(spare, screen_width / 4)), 6)
+
+  // The list would cut a wider one at its end. The margins, the scroll bar and a … take 4.
+  min(wanted, max(screen_width - 4, 0))
+}
+
+// Shelves' names often differ only at the end, so one that doesn't fit loses its middle.
+fn shortened(name: Str, columns: Size) -> Text {
+  if tui.display_width(name) <= columns { return name }
+  start = tui.truncate(name, columns.ceil_div(2))
+  var room = columns - tui.display_width(start), end_at = name.size
+  for letter in reverse unicode.graphemes(name).list() {
+    room -= tui.display_width(letter)
+    if room < 0 { break }
+    end_at -= letter.size
+  }
+
+  start + name[end_at..]
 }
 
 fn shelf_sign(library: Library, position: Size?) -> Text {
