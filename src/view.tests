@@ -65,6 +65,13 @@ test "Esc goes from a search to where the book stands" {
   expect selected_after("/zzz{escape}").starts_with("A1 005.133 KER")
 }
 
+test "giving up a search returns to the book where browsing was" {
+  library = library_of_three("Adult Nonfiction ")
+  expect selected_in(library, "{down}{down}/{escape}").ends_with("Three")
+  expect selected_in(library, "{down}{down}/{escape}/zzz{escape}").ends_with("Three")
+  expect selected_in(library, "{down}{down}/{escape}/zzz{escape}/two{escape}").ends_with("Two")
+}
+
 fn screen_after(keys: Str) -> Text { frame_after(sample_library(), keys).text() }
 
 test "an opened book stands among its neighbors, in order, without the one on loan" {
