@@ -72,6 +72,54 @@ test "giving up a search returns to the book where browsing was" {
   expect selected_in(library, "{down}{down}/{escape}/zzz{escape}/two{escape}").ends_with("Two")
 }
 
+table Move       | keys: Str {
+  next_book      | down
+  next_shelf     | right
+  previous_shelf | left
+}
+
+table SearchStep | keys: Str {
+  space          | " "
+  wide_space     | "\u{3000}"
+  common_letter  | "e"
+  unknown_word   | "zzz"
+  erase          | "\x7f"
+  erase_all      | "\x15"
+  next_found     | down
+}
+
+// Some browsing, and then a search that ends with Esc.
+data Visit { moves: List<Move>, steps: List<SearchStep>, opens_book: Bool }
+
+fn press(edit session: ui.Session, edit app: App, keys: Str) {
+  session.send_keys(keys, uses_alt: false)
+  _ = render(edit session, edit app)
+}
+
+test "Esc goes to the book that was found, or else back to where browsing was" (
+  visits: List<Visit>,
+) {
+  var app = App.new(sample_library()), session = ui.Session.new((80, 24))
+  for visit in visits.first_items(3) {
+    press(edit session, edit app, visit.moves.first_items(6).map(move => move.keys).join(""))
+    browsed = app.selected_book()
+    press(edit session, edit app, "/" + visit.steps.first_items(6).map(step => step.keys).join(""))
+    has_letters = (app.query else panic("it's searching")).bytes.any(byte => byte.is_letter())
+    found = app.selected_book()
+    if visit.opens_book and found is not none { press(edit session, edit app, "\r{escape}") }
+
+    press(edit session, edit app, escape)
+    expect app.query is none
+    if has_letters and found is some(id) {
+      // Browsing has only the books that are in, so one that's out gives way to its neighbor.
+      standing = app.library.standing()
+      expect app.selected_book() == (standing.filter(other => other <= id).last() else standing[0])
+    } else {
+      expect app.selected_book() == browsed
+    }
+  }
+}
+
 fn screen_after(keys: Str) -> Text { frame_after(sample_library(), keys).text() }
 
 test "an opened book stands among its neighbors, in order, without the one on loan" {
