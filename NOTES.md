@@ -13,8 +13,6 @@
   digits. Each could be read the other way, but the spelling alone doesn't say which is meant.
 - **Should a real cell that looks like two stray quotes be accepted?** A note of several lines with
   just the wrong commas stops the load until it's edited. Accepting it could hide books silently.
-- **Where should Esc leave a search?** It goes to the selected book, or to the top if there's none,
-  so `/` and then Esc loses the place. It could go back to where browsing was.
 
 ## Rules that must always hold
 1. Digits after the decimal point sort as a fraction: 641.5945 stands before 641.6.
@@ -43,6 +41,9 @@
   that isn't in is drawn as an outline when it's opened. A book that's away isn't a landmark either.
 - A search needs every word to be somewhere in the title or the author, and ignores case, accents
   and apostrophes.
+- Esc leaves a search for the place where the selected book stands. If the search is blank or has
+  found nothing, it returns to the book where browsing was. Blank means empty or only spaces, even
+  if another book has been selected in its list.
 - Shelves may leave gaps. A book in a gap is listed with no shelf, and is drawn among its nearest
   neighbors. A slip that leads into a gap isn't suggested.
 - A shelf may start at or after another's last call number, even inside what that takes in. Ranges

@@ -19,6 +19,7 @@ pub type App {
   pub readonly query: Text? = none,  // none while browsing
   pub readonly listed: Frozen<List<BookId>>,
   pub selected: Size = 0,  // a position in `listed`
+  browsed: Size = 0,       // during a search, what `selected` was before it
 }
   // Whatever keys were pressed, the list is the one for browsing, or for the search that's shown.
   claim if @query is some(query) {
@@ -59,17 +60,23 @@ pub fn App.select_previous_shelf(edit self) {
 }
 
 pub fn App.search(edit self, query: Str) {
+  if @query is none { @browsed = @selected }
   @query = query
   @listed = Frozen.of(@library.search(query))
   @selected = 0
 }
 
-// Goes back to browsing, at the place where the selected book stands.
+// Goes back to browsing, at the place where the selected book stands. If the search is blank or has
+// found nothing, it goes to where browsing was.
 fn App.end_search(edit self) {
-  found = @selected_book() else 0
+  query = @query else return
+  found = if unicode.trim(query).is_empty() { none } else { @selected_book() }
   @query = none
   @listed = Frozen.of(@library.standing())
-  @selected = @listed.find_last_where(id => id <= found) else 0
+  @selected = match found {
+    some(book) => @listed.find_last_where(id => id <= book) else 0
+    none => @browsed
+  }
 }
 
 pub fn App.go_deeper(edit self) {
@@ -85,7 +92,7 @@ pub fn App.go_deeper(edit self) {
 
 pub fn App.go_back(edit self) {
   match @screen {
-    :list => if @query is not none { @end_search() }
+    :list => @end_search()
     :book(_) => @screen = :list
     :places(places) => @screen = :book(places.book)
   }
