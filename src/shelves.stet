@@ -13,6 +13,11 @@ fn Shelf.reaches(self, call: CallNumber) -> Bool {
   not @last.is_before(call) or call.begins_with(@last)
 }
 
+// Whether its range goes on after the other's has ended.
+fn Shelf.outlasts(self, other: Shelf) -> Bool {
+  @reaches(other.last) and not @last.begins_with(other.last)
+}
+
 pub type Conflict = backward(Shelf) | overlap(Shelf, Shelf) | same_name(Shelf, Shelf)
 
 // For a call number that's beyond shelf i, only the first `fallbacks[i]` shelves are left to try.
@@ -36,10 +41,10 @@ pub type Shelves { pub readonly all: List<Shelf>, fallbacks: List<Size> }
 
   claim @fallbacks.size == @all.size and are_safe(@fallbacks, @all)
 
-// Each shelf's fallback passes over only shelves that end before it does.
+// Each shelf's fallback passes over only shelves that don't outlast it.
 spec fn are_safe(fallbacks: [Size], all: [Shelf]) -> Bool {
   fallbacks.size <= all.size and every at in 0..fallbacks.size {
-    fallbacks[at] <= at and every i in fallbacks[at]..at { not all[i].reaches(all[at].last) }
+    fallbacks[at] <= at and every i in fallbacks[at]..at { not all[i].outlasts(all[at]) }
   }
 }
 
@@ -69,14 +74,31 @@ pub fn Shelves.new(take all: List<Shelf>) -> Shelves {
     if overlaps(all[at - 1], all[at]) { fail Conflict.overlap(all[at - 1], all[at]) }
   }
 
+  Shelves { fallbacks: fallbacks_of(all), all }
+}
+
+fn fallbacks_of(all: [Shelf]) -> List<Size> {
+  claim result.size == all.size and are_safe(result, all)
+
   var fallbacks = List<Size>()
   for at, shelf in all {
     invariant fallbacks.size == at and are_safe(fallbacks, all)
 
-    fallbacks.push(count_to_last_reaching(all, fallbacks, at, shelf.last))
+    var count = at
+    while count > 0 and not all[count - 1].outlasts(shelf) {
+      invariant 0 <= count <= at and every i in count..at { not all[i].outlasts(shelf) }
+
+      prove every i in fallbacks[count - 1]..count - 1 { not all[i].outlasts(shelf) } by {
+        ends_are_in_order(all[i], all[count - 1], shelf)
+      }
+
+      count = fallbacks[count - 1]
+    }
+
+    fallbacks.push(count)
   }
 
-  Shelves { all, fallbacks }
+  fallbacks
 }
 
 // A shelf may start at the call number where the one before it ends, as signs often say.
@@ -101,28 +123,39 @@ pub fn Shelves.find(self, call: CallNumber) -> Size? {
   }
 
   started = @all.partition_point(shelf => not call.is_before(shelf.first))
-  count = count_to_last_reaching(@all, @fallbacks, started, call)
+  var count = started
+  while count > 0 and not @all[count - 1].reaches(call) {
+    invariant 0 <= count <= started and every i in count..started { not @all[i].reaches(call) }
+
+    prove every i in @fallbacks[count - 1]..count - 1 { not @all[i].reaches(call) } by {
+      reaches_no_further(@all[i], @all[count - 1], call)
+    }
+
+    count = @fallbacks[count - 1]
+  }
+
   if count > 0 { count - 1 } else { none }
 }
 
-// Counts the first `limit` shelves, up to and including the last of them that reaches `call`.
-fn count_to_last_reaching(all: [Shelf], fallbacks: [Size], limit: Size, call: CallNumber) -> Size {
-  proved require limit <= fallbacks.size and are_safe(fallbacks, all)
-  claim result <= limit and (result == 0 or all[result - 1].reaches(call))
-  claim every i in result..limit { not all[i].reaches(call) }
+proof fn reaches_no_further(shelf: Shelf, other: Shelf, call: CallNumber) {
+  require not shelf.outlasts(other)
+  claim if shelf.reaches(call) { other.reaches(call) }
 
-  var count = limit
-  while count > 0 and not all[count - 1].reaches(call) {
-    invariant count <= limit and every i in count..limit { not all[i].reaches(call) }
-
-    prove every i in fallbacks[count - 1]..count { not all[i].reaches(call) } by {
-      reaches_all_before(all[i], all[count - 1].last, call)
-    }
-
-    count = fallbacks[count - 1]
+  if other.last.is_before(call) {
+    reaches_all_before(shelf, other.last, call)
+    call_number.beginnings_nest(other.last, shelf.last, call)
+    if not shelf.last.is_before(call) { reaches_all_before(other, call, shelf.last) }
   }
+}
 
-  count
+proof fn ends_are_in_order(a: Shelf, b: Shelf, c: Shelf) {
+  require not a.outlasts(b), not b.outlasts(c)
+  claim not a.outlasts(c)
+
+  reaches_no_further(a, b, c.last)
+  call_number.beginnings_nest(c.last, b.last, a.last)
+  call_number.beginnings_nest(a.last, c.last, b.last)
+  if a.last.is_before(b.last) { reaches_all_before(c, a.last, b.last) }
 }
 
 proof fn reaches_all_before(shelf: Shelf, earlier: CallNumber, call: CallNumber) {

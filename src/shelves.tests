@@ -41,6 +41,12 @@ test "a shelf resumes after one that's inside its range" {
   expect shelf_for("600", ranges) == "none"
 }
 
+test "a call number beyond a shelf isn't tried on those that end no later" {
+  expect shelves_of(["100-200", "200-300", "300-400"]).fallbacks == [0, 0, 0]
+  expect shelves_of(["FIC A-FIC", "FIC B-FIC", "FIC C-FIC"]).fallbacks == [0, 0, 0]
+  expect shelves_of(["500-599", "599.1-599.1", "599.2-599.2"]).fallbacks == [0, 1, 1]
+}
+
 test "ranges that can't be right are refused" {
   expect shelves_of(["641.6-641.59"]) fails :backward(_)
   expect shelves_of(["600-650", "640-699"]) fails :overlap(_, _)
