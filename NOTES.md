@@ -1,18 +1,9 @@
 # Notes
 
 ## Open questions
-- **Which classification?** The spec names none. Its decimal points and collection prefixes suggest
-  Dewey, so call numbers are read as Dewey, beside ones with no number, such as `FIC AUSTEN`.
-- **What is "a missed decimal point"?** It can mean that the digits after the point were taken for
-  a whole number, or that the shelver stopped reading at the point. Both are tried, as two slips.
-- **Which places are "most likely"?** There are no figures to go by, so the order of the slips is a
-  judgment. README.md lists it.
-- **What are letters that touch digits?** At the start of a label they're a prefix and a number, so
-  a label that's only a mark, `S54`, stands after `S6`. Later they're an author's mark, so `v10`
-  stands before `v2`, and `REF q641.5` stands apart from `REF q 641.5` and has no slips in its
-  digits. Each could be read the other way, but the spelling alone doesn't say which is meant.
-- **Should a real cell that looks like two stray quotes be accepted?** A note of several lines with
-  just the wrong commas stops the load until it's edited. Accepting it could hide books silently.
+- **Is the comma in `641/,5` or `641',5` a decimal point?** It isn't directly between two digits, so
+  it parts words, and that book goes on the shelf for 641. But `641/.5` is 641.5, so this is an
+  exception to rule 8. Such a comma could be read as a point too.
 
 ## Rules that must always hold
 1. Digits after the decimal point sort as a fraction: 641.5945 stands before 641.6.
@@ -26,6 +17,7 @@
 8. Writing a comma for a decimal point never changes a book's place or its shelves to check.
 
 ## Other rules
+- Call numbers are read as Dewey, beside ones that are made of words, such as `FIC AUSTEN`.
 - Call numbers with no prefix come first, and then the collections alphabetically.
 - Case, accents and a number's spare zeros don't affect the order or the ranges, so one that ends at
   `641.50` takes in 641.55. A volume or a year that's a word of its own sorts as a whole number.
@@ -33,7 +25,10 @@
   tie, so S54m stands before S541.
 - Punctuation parts words as a space does, so `J/FIC` and `N/F` are two words each. An apostrophe
   doesn't, and nor does a slash at or after a decimal point, as in `641/.5/945`. A point between
-  digits is always a decimal point.
+  digits is always a decimal point, and so is a comma. A space always ends a number.
+- Letters that touch digits are a prefix and a number at the start of a label, so a label that's
+  only a mark, `S54`, stands after `S6`. Later they're an author's mark, so `v10` stands before
+  `v2`, and `REF q641.5` stands apart from `REF q 641.5` and has no slips in its digits.
 - A label is shown as it was written, but a misread one is spelled with a point: `641,5945` is
   "read as 614.5945".
 - Copies with the same call number keep the order that they have in the file.
@@ -58,7 +53,10 @@
 - A number with three digits before any point is a Dewey number, unless it follows `v` or `vol`, or
   it's a whole number that ends a label after a prefix and an author. So `FIC ODA no.100` is a
   novel, but the 100 in `FIC ODA no.100 c.2` is taken for Dewey.
-- If several slips lead to one shelf, it names the likeliest.
+- A missed decimal point is tried in both of its readings, as two slips: the digits after the point
+  are taken for a whole number, or they're ignored.
+- The slips are likeliest in the order that README.md gives. If several lead to one shelf, it names
+  the likeliest.
 - Every list shows a shelf's name in full if it takes no more than a quarter of the screen's width.
   On a narrow screen the lists of books still give it up to 16 columns, and the list to check gives
   it all that the slip leaves. A name that must be cut loses its middle.
@@ -69,5 +67,5 @@
 - A quoted cell may have several lines. It's refused if its first and last lines would be whole rows
   without the quotes, since two stray quotes would otherwise hide the books between them. If those
   lines have commas to spare, it's still refused in the shelves, and in the holdings if it also has
-  a status between its commas.
+  a status between its commas. That goes for a real cell of that shape too.
 - The files are read once, at the start, and are never changed.

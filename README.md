@@ -15,7 +15,7 @@ Type `/hazan` and Enter to see where that book belongs, and Enter again for the 
 | Left, Right | Moves a shelf at a time while browsing |
 | / | Searches titles and authors as you type |
 | Enter | Opens the book, and then lists the other shelves |
-| Esc | Goes back |
+| Esc | Goes back. From a search it goes to the selected book, or to where you were browsing if the search is blank or has found nothing |
 | q | Quits, except while you type a search. Ctrl-C always does |
 
 ## The two files
@@ -44,6 +44,21 @@ one needs quotes.
 | Skipped digit, of several after the point | 641.594 is read as 641.94 |
 | Swapped letters, among the author's first three | FIC DAH is read as FIC ADH |
 | Look-alike digit: 0 and 8, 1 and 7, 3 and 8, 5 and 6, 6 and 8 | 641 is read as 541 |
+
+## Limits
+- **A space always ends a number.** `641.594 5` is two numbers, so it stands before 641.5941. Write
+  `641.5945`, even if the spine breaks it over two lines.
+- **Letters that touch digits are taken for an author's mark,** such as S54, except at the start of
+  a label. So `v10` stands before `v2`: write a volume as `v.10` or `v 10`. A second prefix needs a
+  space before its number: write `REF q 641.5`, and not `REF q641.5`.
+- **A cell of several lines is refused if it looks like two stray quotes,** since those could hide
+  the books between them. The message is "a quote here joins this row to a later one". If the cell
+  is as you meant it, put its text on one line.
+- **The 100 in `FIC ODA no.100 c.2` is taken for a Dewey number,** so the shelves to check come from
+  slips in those digits, and not in the author's name. Write `FIC ODA v.100 c.2`, with `v.` for the
+  rest of the series too, or leave off the `c.2`.
+- **A comma beside a slash or an apostrophe isn't a decimal point.** For `641/,5`, write `641,5` or
+  `641/.5`.
 
 ## What's proved
 The proofs start from call numbers that have been read, and end just before the screen is painted.

@@ -47,6 +47,12 @@ test "any other comma parts words" {
   expect call(",641,ROS,2,").words() == ["641", "ROS", "2"]
 }
 
+test "a space ends a number, and a volume needs a point or a space before its own" {
+  expect is_in_order(["641.594 5", "641.5941", "641.5945"])
+  expect is_in_order(["031 WOR v.2", "031 WOR v 3", "031 WOR v.10", "031 WOR v 11"])
+  expect is_in_order(["031 WOR v10", "031 WOR v2"])
+}
+
 test "case, accents, spacing and spare zeros don't move a book" {
   label = each("j641.5 émi", " J  641.50  EMI ", "J 641'.5EMI", "J/641./5 .EMI", "J 0641.5 E'MI")
   expect call(label).parts == call("J 641.5 EMI").parts

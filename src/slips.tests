@@ -68,6 +68,18 @@ test "a series keeps its author when it reaches number 100" {
   expect filed_as(:overlooked_prefix, ["FIC ODA 100"]) == ["ODA 100"]
 }
 
+test "number 100 with a copy after it is taken for Dewey, unless it's written as a volume" {
+  expect filed_as(:swapped_letters, ["FIC ODA no.100 c.2"]).is_empty()
+  expect filed_as(:swapped_digits, ["FIC ODA no.100 c.2"]) == ["FIC ODA NO 010 C 2"]
+  expect filed_as(:swapped_letters, ["FIC ODA v.100 c.2"])
+    == ["FIC OAD V 100 C 2", "FIC DOA V 100 C 2"]
+}
+
+test "a number after a second prefix has slips only if there's a space before it" {
+  expect filed_as(:ignored_decimals, ["REF q641.5"]).is_empty()
+  expect filed_as(:ignored_decimals, ["REF q 641.5"]) == ["REF Q 641"]
+}
+
 type Installment = Int where 1 <= it <= 1200
 
 test "a novel's number in its series doesn't change its slips" (number: Installment) {
