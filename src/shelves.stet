@@ -120,6 +120,8 @@ pub fn Shelves.find(self, call: CallNumber) -> Size? {
     every j in i + 1..@all.size {
       if call.is_before(@all[i].first) { call.is_before(@all[j].first) }
     }
+  } by {
+    call_number.order_is_consistent(call, @all[j].first, @all[i].first)
   }
 
   started = @all.partition_point(shelf => not call.is_before(shelf.first))
