@@ -179,7 +179,3 @@ pub proof fn beginnings_stand_together(start: CallNumber, between: CallNumber, e
   require start.is_before(between), not end.is_before(between), end.begins_with(start)
   claim between.begins_with(start)
 }
-
-pub proof fn beginnings_nest(short: CallNumber, middle: CallNumber, long: CallNumber) {
-  claim if long.begins_with(middle) and middle.begins_with(short) { long.begins_with(short) }
-}

@@ -33,7 +33,7 @@ pub type Shelves { pub readonly all: List<Shelf>, fallbacks: List<Size> }
     every j in i + 1..@all.size { @all[i].name != @all[j].name }
   }
 
-  // None is backward, and none starts before the one ahead of it ends.
+  // None is backward, and none starts before the last call number of the one ahead of it.
   claim every shelf in @all { shelf.covers(shelf.first) }
   claim every i in 1..@all.size {
     @all[i - 1].first.is_before(@all[i].first) and not @all[i].first.is_before(@all[i - 1].last)
@@ -86,8 +86,6 @@ fn fallbacks_of(all: [Shelf]) -> List<Size> {
 
     var count = at
     while count > 0 and not all[count - 1].outlasts(shelf) {
-      invariant 0 <= count <= at and every i in count..at { not all[i].outlasts(shelf) }
-
       prove every i in fallbacks[count - 1]..count - 1 { not all[i].outlasts(shelf) } by {
         ends_are_in_order(all[i], all[count - 1], shelf)
       }
@@ -142,12 +140,6 @@ pub fn Shelves.find(self, call: CallNumber) -> Size? {
 proof fn reaches_no_further(shelf: Shelf, other: Shelf, call: CallNumber) {
   require not shelf.outlasts(other)
   claim if shelf.reaches(call) { other.reaches(call) }
-
-  if other.last.is_before(call) {
-    reaches_all_before(shelf, other.last, call)
-    call_number.beginnings_nest(other.last, shelf.last, call)
-    if not shelf.last.is_before(call) { reaches_all_before(other, call, shelf.last) }
-  }
 }
 
 proof fn ends_are_in_order(a: Shelf, b: Shelf, c: Shelf) {
@@ -155,9 +147,6 @@ proof fn ends_are_in_order(a: Shelf, b: Shelf, c: Shelf) {
   claim not a.outlasts(c)
 
   reaches_no_further(a, b, c.last)
-  call_number.beginnings_nest(c.last, b.last, a.last)
-  call_number.beginnings_nest(a.last, c.last, b.last)
-  if a.last.is_before(b.last) { reaches_all_before(c, a.last, b.last) }
 }
 
 proof fn reaches_all_before(shelf: Shelf, earlier: CallNumber, call: CallNumber) {
@@ -165,6 +154,7 @@ proof fn reaches_all_before(shelf: Shelf, earlier: CallNumber, call: CallNumber)
   claim if shelf.reaches(call) { shelf.reaches(earlier) }
 
   if shelf.reaches(call) and shelf.last.is_before(earlier) {
+    // Both are past its last call number, and all that begin with that stand together.
     call_number.beginnings_stand_together(shelf.last, earlier, call)
   }
 }
