@@ -1,9 +1,9 @@
 # Notes
 
 ## Open questions
-- **Is the comma in `641/,5` or `641',5` a decimal point?** It isn't directly between two digits, so
-  it parts words, and that book goes on the shelf for 641. But `641/.5` is 641.5, so this is an
-  exception to rule 8. Such a comma could be read as a point too.
+- **Is the comma in `641,/5` or `914,'24` a decimal point too?** The ticket names only a comma after
+  the slash or the apostrophe. One before it is read as a point as well, since `641./5` is 641.5 and
+  rule 8 would fail otherwise. So a short year needs a space, as in `914, '24`.
 
 ## Rules that must always hold
 1. Digits after the decimal point sort as a fraction: 641.5945 stands before 641.6.
@@ -15,6 +15,8 @@
 6. A mistake in my files is reported with its line. No book is silently dropped or guessed at.
 7. I'm told that a call number has no shelf only when no range covers it.
 8. Writing a comma for a decimal point never changes a book's place or its shelves to check.
+9. Wherever a book was put back among those with its call number, that shelf is its own or is on my
+   list to check.
 
 ## Other rules
 - Call numbers are read as Dewey, beside ones that are made of words, such as `FIC AUSTEN`.
@@ -25,13 +27,21 @@
   tie, so S54m stands before S541.
 - Punctuation parts words as a space does, so `J/FIC` and `N/F` are two words each. An apostrophe
   doesn't, and nor does a slash at or after a decimal point, as in `641/.5/945`. A point between
-  digits is always a decimal point, and so is a comma. A space always ends a number.
+  digits is always a decimal point, and a comma is read just as a point would be. A space always
+  ends a number.
 - Letters that touch digits are a prefix and a number at the start of a label, so a label that's
   only a mark, `S54`, stands after `S6`. Later they're an author's mark, so `v10` stands before
   `v2`, and `REF q641.5` stands apart from `REF q 641.5` and has no slips in its digits.
 - A label is shown as it was written, but a misread one is spelled with a point: `641,5945` is
   "read as 614.5945".
-- Copies with the same call number keep the order that they have in the file.
+- Books with the same call number stand by author, then title, then file order. Those are compared
+  word by word, without case, accents or apostrophes, and what ends first stands first. Other
+  punctuation parts words, and so does a symbol, so `1,000` is two numbers.
+- Digits that start a word of an author or a title are a whole number of any length, ahead of
+  letters. The rest of the word breaks a tie. Later digits, as in `B12`, are compared one by one.
+- A title's opening A, An or The is skipped, unless it's the only word. That includes the A of
+  `A-Z` and the À of `À la carte`. In an author with no comma, what follows the last space goes
+  first.
 - Browsing lists only the books that are in. A search finds them all and shows their status, and one
   that isn't in is drawn as an outline when it's opened. A book that's away isn't a landmark either.
 - A search needs every word to be somewhere in the title or the author, and ignores case, accents
@@ -42,8 +52,17 @@
 - Shelves may leave gaps. A book in a gap is listed with no shelf, and is drawn among its nearest
   neighbors. A slip that leads into a gap isn't suggested.
 - A shelf may start at or after another's last call number, even inside what that takes in. Ranges
-  that overlap further, run backward, start alike or share a name are refused.
-- A misread call number gets its shelf just as a book does.
+  that overlap further, run backward, start alike or share a name are refused. Shelves start alike
+  if their first call numbers, authors and titles all stand together, however they're spelled.
+- Of the shelves that cover a book's call number, it belongs on the last to start at or before it,
+  or on the first if all start after it. So identical copies are never parted.
+- A shelf's first title is a mistake unless a book with its first call number, of any status, has
+  its first author, which may be blank. That's reported ahead of any overlap that it causes.
+- A misread call number gets its shelf just as a book does, by the book's own author and title, and
+  "look here" is after any equals. That call number's other shelves aren't listed.
+- "Read only the label" leads to each other shelf where a book with the same call number belongs,
+  whatever its status, in shelf order. Its row has the open book's label, and "look here" is just
+  after that shelf's part of the call number.
 - A shelf's spines are its own books alone, so those on both sides of an inner shelf stand together.
   Browsing stays in call number order, so the outer shelf comes up twice, and Left and Right stop
   at each change of shelf.
@@ -54,7 +73,8 @@
   it's a whole number that ends a label after a prefix and an author. So `FIC ODA no.100` is a
   novel, but the 100 in `FIC ODA no.100 c.2` is taken for Dewey.
 - A missed decimal point is tried in both of its readings, as two slips: the digits after the point
-  are taken for a whole number, or they're ignored.
+  are taken for a whole number, or they're ignored. The first leads to the shelf of the very book at
+  which it stops, and "look here" is beside that book.
 - The slips are likeliest in the order that README.md gives. If several lead to one shelf, it names
   the likeliest.
 - Every list shows a shelf's name in full if it takes no more than a quarter of the screen's width.
