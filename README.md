@@ -29,8 +29,8 @@ Both are CSV in UTF-8, with a header. Columns may be in any order, and others ar
   cover a call number, the one that starts last gets it. So `FIC PAT` to `FIC PAT` takes Patterson
   out of `FIC N` to `FIC P`, which keeps FIC PIC.
 
-In both files, a comma that's directly between two digits is read as a point, so `641,5945` is
-641.5945, and `v.1,2` stands between `v.1` and `v.3`. Any other comma parts words, as in
+In both files, a comma is read just as a point would be, so `641,5945` is 641.5945, `641/,5` and
+`641',5` are 641.5, and `v.1,2` stands between `v.1` and `v.3`. A space still ends the number, as in
 `914, 2024`. Labels are shown as you wrote them. If commas also separate the cells, a cell that has
 one needs quotes.
 
@@ -57,8 +57,6 @@ one needs quotes.
 - **The 100 in `FIC ODA no.100 c.2` is taken for a Dewey number,** so the shelves to check come from
   slips in those digits, and not in the author's name. Write `FIC ODA v.100 c.2`, with `v.` for the
   rest of the series too, or leave off the `c.2`.
-- **A comma beside a slash or an apostrophe isn't a decimal point.** For `641/,5`, write `641,5` or
-  `641/.5`.
 
 ## What's proved
 The proofs start from call numbers that have been read, and end just before the screen is painted.

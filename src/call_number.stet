@@ -54,7 +54,7 @@ fn Part.begins_with(self, start: Part) -> Bool {
 pub fn CallNumber.words(self) -> List<Text> { split_words(@label) }
 
 fn split_words(label: Str) -> List<Text> {
-  folded = with_decimal_points(unicode.upper(text_search.fold(label)))
+  folded = unicode.upper(text_search.fold(label))
 
   // An apostrophe parts nothing, in O'BRIEN or in 641'.5.
   plain = folded.replace("'", "").replace("’", "")
@@ -77,24 +77,16 @@ fn split_words(label: Str) -> List<Text> {
   }
 }
 
-// Makes a point of each comma that's directly between two digits, as in 641,5945.
-fn with_decimal_points(take label: Text) -> Text {
-  var bytes = label.into_bytes()
-  for at in 1..bytes.size - 1 {
-    if bytes[at] == ',' and bytes[at - 1].is_digit() and bytes[at + 1].is_digit() {
-      bytes[at] = '.'
-    }
-  }
-
-  bytes.into_text() else panic("only ASCII was changed")
-}
-
 fn is_letter_or_digit(char: Char) -> Bool { char.is_digit() or unicode.is_letter(char) }
 
 // Returns a point with the digits after it, or nothing if those don't come next. Catalogers mark
-// where a number may be shortened, as in 641/.5/945, so a slash here doesn't end it.
+// where a number may be shortened, as in 641/.5/945, so a slash here doesn't end it. The
+// point may be written as a comma.
 fn eat_decimals(edit scanner: scan.Scanner) -> Text {
-  if not (scanner.eat(".") or scanner.eat("/.")) { return "" }
+  if not (scanner.eat(".") or scanner.eat(",") or scanner.eat("/.") or scanner.eat("/,")) {
+    return ""
+  }
+
   decimals = scanner.eat_while(digits_and_slashes).replace("/", "")
   if decimals.is_empty() { "" } else { ".{decimals}" }
 }

@@ -40,10 +40,13 @@ test "a comma between two digits is a decimal point" {
   expect is_in_order(["FIC TOL v.1", "FIC TOL v.1,2", "FIC TOL v.3", "FIC TOL v.10,11"])
 }
 
+test "a comma beside a slash or an apostrophe is a decimal point too" {
+  expect call(each("641/,5", "641',5", "641,/5", "641,'5")).words() == ["641.5"]
+}
+
 test "any other comma parts words" {
   expect is_in_order(["914, 2024", "914.1"])
-  expect call(each("914, 2024", "914 ,2024", "914,,2024", "914',2024", "914,'2024")).words()
-    == ["914", "2024"]
+  expect call(each("914, 2024", "914 ,2024", "914,,2024", "914, '2024")).words() == ["914", "2024"]
   expect call(",641,ROS,2,").words() == ["641", "ROS", "2"]
 }
 
@@ -100,19 +103,29 @@ table Piece  | text: Str | is_digit: Bool {
   apostrophe | "'"       | false
 }
 
+// Passes over slashes and apostrophes.
+fn leads_to_digit(pieces: [Piece]) -> Bool {
+  pieces.first_where(piece => piece is not :slash | :apostrophe)?.is_digit == true
+}
+
 test "a comma is read as a point between digits, and as a space anywhere else" (
   pieces: List<Piece>,
 ) {
   start = each("641", "J", "REF q641", "FIC TOL v.1")
   var written: Text = start, meant: Text = start, follows_digit = start != "J"
   for at, piece in pieces {
-    is_between_digits = follows_digit and pieces.get(at + 1)?.is_digit == true
+    is_between_digits = follows_digit and leads_to_digit(pieces[at + 1..])
     written += piece.text
     meant += if piece is not :comma { piece.text } else if is_between_digits { "." } else { " " }
-    follows_digit = piece.is_digit
+    if piece is not :slash | :apostrophe { follows_digit = piece.is_digit }
   }
 
   expect split_words(written) == split_words(meant)
+}
+
+test "no label changes if its points are written as commas" (pieces: List<Piece>) {
+  label = each("641", "J", "REF q641", "FIC TOL v.1") + pieces.map(piece => piece.text).join("")
+  expect split_words(label.replace(".", ",")) == split_words(label)
 }
 
 test "the marks where a number may be shortened don't change it" (pieces: List<Digit>) {

@@ -227,6 +227,16 @@ test "a spreadsheet's decimal commas are read as points, and shown as they were 
   expect rows[8] == "1 of 3. Shelf C: 641,8 to 641,9"
 }
 
+test "a decimal comma may follow a slash or an apostrophe" {
+  holdings = """
+    call number,title,author,status
+    "641/,5 HAZ",Pasta,,in
+    "641',5 JON",Rice,,in
+    """
+  library = library_in(holdings, "shelf,first,last\nA,641,641.4\nB,641.5,641.9")
+  expect rows_after(library, "")[4..6] == ["B 641/,5 HAZ Pasta", "B 641',5 JON Rice"]
+}
+
 // One book, whose slips lead to three other shelves. Each shelf's name is `start` and a digit.
 fn library_with_names(start: Str) -> Library {
   rows = "{start}1,400,499\n{start}2,500,599\n{start}3,600,629\n{start}4,630,699"
