@@ -16,14 +16,18 @@ pub fn decode(bytes: [u8]) -> Str {
 
 pub fn read_holdings(text: Str) -> List<Book> {
   var books = List<Book>()
-  each_row(text, ["call number", "title", "author", "status"], row => books.push(Book {
+  each_row(text, ["call number", "title", "author", "status"], row => books.push(book_in(row)))
+
+  books
+}
+
+fn book_in(row: Row) -> Book {
+  Book(
     call: call_number_in(row, "call number"),
     title: filled_cell(row, "title"),
     author: cell(row, "author"),
     status: status_in(row),
-  }))
-
-  books
+  )
 }
 
 pub fn read_shelves(text: Str) -> Shelves {

@@ -16,7 +16,7 @@ test "columns are found by name in a spreadsheet's export" {
   text = "\u{feff}Title;Barcode;STATUS; Call_Number ;Author\r\n"
     + "\"Salt, Fat,\nAcid\";17;Checked Out;641.5 NOS;\r\n;;;;\r\n"
   expect read_holdings(text)
-    == [Book { call: call("641.5 NOS"), title: "Salt, Fat, Acid", author: "", status: :on_loan }]
+    == [Book(call("641.5 NOS"), "Salt, Fat, Acid", author: "", status: :on_loan)]
 }
 
 test "each status is read" {

@@ -19,12 +19,14 @@ pub fn shelves_of(ranges: [Str]) -> Shelves {
 
 // Each book is titled with its call number, and one that ends in * is on loan.
 pub fn library_of(labels: [Str], ranges: [Str]) -> Library {
-  books = labels.map(label => Book {
-    call: call(label.trim_suffix("*")),
-    title: label,
-    author: "",
-    status: if label.ends_with("*") { :on_loan } else { :checked_in },
-  })
+  books = labels.map(
+    label => Book(
+      call: call(label.trim_suffix("*")),
+      title: label,
+      author: "",
+      status: if label.ends_with("*") { :on_loan } else { :checked_in },
+    )
+  )
 
   Library.new(books, shelves_of(ranges))
 }

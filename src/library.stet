@@ -1,6 +1,7 @@
-// The holdings in call number order, and the shelf that each belongs on.
+// The holdings in the order that they stand, and the shelf that each belongs on.
 import text_search
 import ./call_number { CallNumber }
+import ./filing { Position, Rank }
 import ./shelves { Shelves }
 
 // `away` is for a book that isn't lent but isn't on its shelf either, such as one in transit.
@@ -11,7 +12,26 @@ pub table Status | label: Str {
 }
 
 // One copy of a book.
-pub data Book { call: CallNumber, title: Text, author: Text, status: Status }
+pub type Book {
+  pub readonly call: CallNumber,
+  pub readonly title: Text,
+  pub readonly author: Text,
+  pub readonly status: Status,
+  pub readonly rank: Rank,  // worked out once, and not at every comparison
+}
+
+pub fn Book.new(
+  take call: CallNumber,
+  take title: Text,
+  take author: Text,
+  status: Status,
+) -> Book {
+  Book { rank: Rank.of(author, title), call, title, author, status }
+}
+
+pub fn Book.position(self) -> Position { Position { call: @call, rank: @rank } }
+
+pub fn Book.is_before(self, other: Book) -> Bool { @position().is_before(other.position()) }
 
 // A book's position in `Library.books`.
 pub type BookId = Size
@@ -26,17 +46,23 @@ pub type Library {
   claim every i in 0..@books.size {
     every j in i + 1..@books.size { not @books[j].call.is_before(@books[i].call) }
   }
+
+  // Those with one call number are in order of author and title.
+  claim every i in 0..@books.size {
+    every j in i + 1..@books.size { not @books[j].is_before(@books[i]) }
+  }
+
   claim @homes.size == @books.size
   claim every id in 0..@books.size { @homes[id] == @shelves.find(@books[id].call) }
 
 pub fn Library.new(take books: List<Book>, take shelves: Shelves) -> Library {
-  // No book is lost or repeated, and copies with one call number keep their order.
+  // No book is lost or repeated, and identical copies keep their order.
   claim is_permutation(result.books, old books)
-  claim keeps_ties(result.books, old books, (a, b) => a.call.is_before(b.call))
+  claim keeps_ties(result.books, old books, (a, b) => a.is_before(b))
   claim result.shelves == old shelves
 
-  prove is_strict_weak_order(books, (a, b) => a.call.is_before(b.call))
-  books.sort_with((a, b) => a.call.is_before(b.call))
+  prove is_strict_weak_order(books, (a, b) => a.is_before(b))
+  books.sort_with((a, b) => a.is_before(b))
   homes = books.map(book => shelves.find(book.call))
   search_texts = books.map(book => searchable("{book.title} {book.author}"))
   Library { books, shelves, homes, search_texts }

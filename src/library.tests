@@ -20,3 +20,15 @@ test "a search ignores case, accents, apostrophes and the spacing of initials" {
 test "an empty search finds every book" {
   expect titles_found("").size == sample_library().books.size
 }
+
+test "copies whose authors and titles file alike keep their order" {
+  holdings = """
+    call number,title,author,status
+    FIC PAT,Zoo,James Patterson,in
+    FIC PAT,The Cross,James Patterson,in
+    fic pat,cross,"Patterson, James",in
+    FIC PAT,A Cross,JAMES PATTERSON,in
+    """
+  expect helpers.library_in(holdings, "shelf,first,last").books.map(book => book.title)
+    == ["The Cross", "cross", "A Cross", "Zoo"]
+}

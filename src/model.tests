@@ -20,7 +20,26 @@ type Decimals = List<Digit> where it.size <= 4
 type Letter = Char where it is 'A' | 'M' | 'Z'
 type Author = List<Letter> where it.size <= 4
 
-pub data Holding { class: Class, decimals: Decimals, author: Author, status: Status }
+// The author's full name, and where it's filed. A label's `author` is only a mark.
+table Writer | name: Str  | order: Int {
+  blank      | ""         | 0
+  zoe_ames   | "Zoe Ames" | 1
+  ann_lee    | "Ann Lee"  | 2
+  lee_ann    | "LEE, Ann" | 2
+  al_young   | "Al Young" | 3
+}
+
+type Work = Int where 0 <= it <= 2
+
+pub data Holding {
+  class: Class,
+  decimals: Decimals,
+  author: Author,
+  writer: Writer,
+  work: Work,
+  status: Status,
+}
+
 pub type Holdings = List<Holding> where it.size <= 12
 
 // `digits` has no point. It's empty for fiction, and otherwise starts with the three before it.
@@ -71,9 +90,16 @@ fn Label.shelf(self) -> Size? {
   shelves.find_last_where(((_, first, beyond)) => first <= key[..] < beyond)
 }
 
-pub data Copy { title: Text, label: Label, status: Status }
+pub data Copy { title: Text, writer: Writer, label: Label, status: Status }
 
-// In the order given. Each title is unique, and says where the copy was in the list.
+type Order = (Text, Int, Text)
+
+// Where it would stand if it had this label.
+fn Copy.order_as(self, label: Label) -> Order { (label.key(), @writer.order, @title) }
+
+fn Copy.order(self) -> Order { @order_as(@label) }
+
+// In the order given. Each title is unique, and is b and two digits.
 fn copies_of(holdings: [Holding]) -> List<Copy> {
   var copies = List<Copy>()
   for at, holding in holdings {
@@ -85,25 +111,28 @@ fn copies_of(holdings: [Holding]) -> List<Copy> {
       author: if whole.is_empty() and author.is_empty() { "M" } else { author },
     }
 
-    copies.push(Copy { title: "b{at.zero_pad(2)}", label, status: holding.status })
+    title = "b{(holding.work * 20 + at).zero_pad(2)}"
+    copies.push(Copy { title, writer: holding.writer, label, status: holding.status })
   }
 
   copies
 }
 
 pub fn real_library(holdings: [Holding]) -> Library {
-  books = copies_of(holdings).map(one => Book {
-    call: helpers.call(one.label.text()),
-    title: one.title,
-    author: "",
-    status: one.status,
-  })
+  books = copies_of(holdings).map(
+    one => Book(
+      call: helpers.call(one.label.text()),
+      title: one.title,
+      author: one.writer.name,
+      status: one.status,
+    )
+  )
 
   Library.new(books, helpers.shelves_of(shelves.map(shelf => shelf.0)))
 }
 
 pub fn in_shelf_order(holdings: [Holding]) -> List<Copy> {
-  copies_of(holdings).sorted_by(one => (one.label.key(), one.title))
+  copies_of(holdings).sorted_by(one => one.order())
 }
 
 // The titles on each side of a place, in shelf order.
@@ -121,9 +150,7 @@ fn sides(copies: [Copy], sought: Copy, shelf: Size?, is_left: fn(Copy) -> Bool) 
 }
 
 pub fn proper_sides(copies: [Copy], sought: Copy) -> Sides {
-  sides(copies, sought, sought.label.shelf(), one => {
-    (one.label.key(), one.title) < (sought.label.key(), sought.title)
-  })
+  sides(copies, sought, sought.label.shelf(), one => one.order() < sought.order())
 }
 
 pub data Place { shelf: Text, kind: Kind, filed_as: Text, sides: Sides }

@@ -1,4 +1,5 @@
 import ./helpers { library_of }
+import ./library { Book }
 import ./model { Holdings, Place, Sides }
 import ./slips { Kind }
 
@@ -154,7 +155,8 @@ test "a comma for a decimal point changes no book's place or shelves to check" (
   library = model.real_library(holdings)
   var books = copy library.books
   for id, edit book in books {
-    if has_comma[id] { book.call = helpers.call(book.call.label.replace(".", ",")) }
+    label = if has_comma[id] { book.call.label.replace(".", ",") } else { book.call.label }
+    book = Book(helpers.call(label), book.title, book.author, book.status)
   }
 
   point = each(".", ",")

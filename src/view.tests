@@ -37,6 +37,23 @@ test "the shelves are listed in call number order, without the books on loan" {
   expect rows[4..8] == ["600-699 641.5945 641.5945", "600-699 641.6 641.6", "(none) 700 700", ""]
 }
 
+test "books with one call number are listed by author, and then by title" {
+  holdings = """
+    call number,title,author,status
+    FIC LEE,Theft,Ann Lee,in
+    FIC LEE,Newark,Ann Lee,in
+    FIC LEE,The,Ann Lee,in
+    FIC LEE,Émile,Ann Lee,in
+    FIC LEE,New York,Ann Lee,in
+    FIC LEE,An Ember,Ann Lee,in
+    FIC LEE,Zebra,,in
+    """
+  rows = rows_after(library_in(holdings, "shelf,first,last\nF,FIC A,FIC Z"), each("", "/"))
+  expect rows[4..11].map(
+    row => row.trim_prefix("F FIC LEE ").trim_suffix(" in").trim_suffix(" Ann Lee")
+  ) == ["Zebra", "An Ember", "Émile", "New York", "Newark", "The", "Theft"]
+}
+
 test "Left and Right move a shelf at a time, and stop at the ends" {
   expect selected_after(right).starts_with("A2 292.13 HAM")
   expect selected_after("{right}{down}{down}{left}").starts_with("A2 292.13 HAM")
@@ -365,15 +382,17 @@ test "no book on loan is ever drawn beside the one that's sought" (
   others: List<(LabelIndex, Bool)>,
   sought: LabelIndex,
 ) {
-  var books = others.first_items(8).map(((at, is_out)) => Book {
-    call: helpers.call(crowded_labels[at]),
-    title: if is_out { "LENT" } else { "Here" },
-    author: "",
-    status: if is_out { :on_loan } else { :checked_in },
-  })
+  var books = others.first_items(8).map(
+    ((at, is_out)) => Book(
+      call: helpers.call(crowded_labels[at]),
+      title: if is_out { "LENT" } else { "Here" },
+      author: "",
+      status: if is_out { :on_loan } else { :checked_in },
+    )
+  )
 
   call = helpers.call(crowded_labels[sought])
-  books.push(Book { call, title: "Sought", author: "", status: :checked_in })
+  books.push(Book(call, "Sought", author: "", status: :checked_in))
   shelves = helpers.shelves_of(["600-619", "620-641.59", "641.6-699", "J 000-J 999"])
   crowded = Library.new(books, shelves)
   for keys in ["", "/sought\r", "/sought\r\r", "/sought\r\r{down}", "/sought\r\r{down}{down}"] {
@@ -454,7 +473,7 @@ test "any keys work on a screen of any size" (choices: List<u8>, columns: u8, ro
 }
 
 test "any title can be drawn at any size" (title: Text, columns: u8, rows: u8) {
-  book = Book { call: helpers.call("J 641.5 KAT"), title, author: title, status: :checked_in }
+  book = Book(helpers.call("J 641.5 KAT"), title, author: title, status: :checked_in)
   var app = App.new(Library.new([book, book], helpers.shelves_of(["000-999", "J 000-J 999"])))
   var session = ui.Session.new((Int(columns), Int(rows % 50)))
   for keys in ["\r", "\r"] {
