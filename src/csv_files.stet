@@ -133,7 +133,17 @@ fn check_header(names: [Text], columns: [Str], line: Size) {
 // Makes "Call_Number" and " call  number" the same.
 fn plain_words(text: Str) -> Text { single_spaced(text.lower_ascii().replace("_", " ")) }
 
-fn single_spaced(text: Str) -> Text { text.words().list().join(" ") }
+// This runs for every cell, so it makes no list of the words.
+fn single_spaced(text: Str) -> Text {
+  var spaced = ""
+  spaced.reserve(text.size)
+  for word in text.words() {
+    if not spaced.is_empty() { spaced.push(' ') }
+    spaced.add(word)
+  }
+
+  spaced
+}
 
 fn cell(row: Row, column: Str) -> Text {
   at = row.names.find_where(name => name == column) else panic("the header was checked")

@@ -4,9 +4,15 @@ import unicode
 import ./call_number { CallNumber }
 
 // An author and a title, spelled so that alphabetical order is the order in which they're filed.
-// Each word is followed by a space, and a line break comes between the two. Those are before any
-// letter or digit, so what ends first stands first. The default is the rank of two blanks.
-pub type Rank { key: Text = "\n" }
+// The default is the rank of two blanks.
+pub type Rank {
+  // The key's first 8 bytes, which settle most comparisons without fetching it.
+  head: u64 = 0,
+
+  // Each word is followed by a space, and a zero byte comes between the author and the title. Those
+  // are before any letter or digit, so what ends first stands first.
+  key: Text = "\x00",
+}
 
 pub Rank is Equal, Ordered
 
@@ -14,9 +20,12 @@ pub fn Rank.of(author: Str, title: Str) -> Rank {
   var key = ""
   key.reserve(author.size + title.size + 3)
   add_author(edit key, folded(unicode.trim(author)))
-  key.push('\n')
+  key.push('\x00')
   add_title(edit key, folded(title))
-  Rank { key }
+
+  var head = u64(0)
+  for at in 0..8 { head = (head << 8) | (key.get(at) else 0) }
+  Rank { head, key }
 }
 
 // Where a book stands, or a shelf starts.
@@ -26,9 +35,9 @@ pub fn Position.is_before(self, other: Position) -> Bool {
   if @call.parts == other.call.parts { @rank < other.rank } else { @call.is_before(other.call) }
 }
 
-// Drops case, accents and apostrophes. Folding makes every kind of apostrophe a plain one.
-fn folded(text: Str) -> Text {
-  plain = text_search.fold(text)
+// Drops case, accents and apostrophes, so that O’Toole is "otoole".
+pub fn folded(text: Str) -> Text {
+  plain = text_search.fold(text)  // This makes every kind of apostrophe a plain one.
   if plain.has('\'') { plain.replace("'", "") } else { plain }
 }
 

@@ -1,5 +1,4 @@
 // The holdings in the order that they stand, and the shelf that each belongs on.
-import text_search
 import ./call_number { CallNumber }
 import ./filing { Position, Rank }
 import ./shelves { Shelves }
@@ -64,7 +63,7 @@ pub fn Library.new(take books: List<Book>, take shelves: Shelves) -> Library {
   prove is_strict_weak_order(books, (a, b) => a.is_before(b))
   books.sort_with((a, b) => a.is_before(b))
   homes = books.map(book => shelves.find(book.call))
-  search_texts = books.map(book => searchable("{book.title} {book.author}"))
+  search_texts = books.map(book => filing.folded("{book.title} {book.author}"))
   Library { books, shelves, homes, search_texts }
 }
 
@@ -94,7 +93,7 @@ pub fn Library.standing(self) -> List<BookId> {
 
 // The books that have every word of the query in their title or author, whether or not they're in.
 pub fn Library.search(self, query: Str) -> List<BookId> {
-  folded = searchable(query)
+  folded = filing.folded(query)
   words = folded.split_in(word_breaks).filter(word => not word.is_empty())
   var ids = List<BookId>()
   for id, text in @search_texts {
@@ -105,6 +104,3 @@ pub fn Library.search(self, query: Str) -> List<BookId> {
 }
 
 const word_breaks = ascii_set(" ,.:;-")
-
-// Drops case, accents and apostrophes, so that "otoole" finds O'Toole.
-fn searchable(text: Str) -> Text { text_search.fold(text).replace("'", "").replace("’", "") }
