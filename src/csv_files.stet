@@ -2,7 +2,7 @@
 import csv
 import ./call_number { CallNumber }
 import ./library { Book, Status }
-import ./shelves { Conflict, Shelf, Shelves }
+import ./shelves { Conflict, Shelf, Shelves, Start }
 
 pub data Mistake { line: Size, message: Text }
 
@@ -16,7 +16,8 @@ pub fn decode(bytes: [u8]) -> Str {
 
 pub fn read_holdings(text: Str) -> List<Book> {
   var books = List<Book>()
-  each_row(text, ["call number", "title", "author", "status"], row => books.push(book_in(row)))
+  columns: [Str; 4] = ["call number", "title", "author", "status"]
+  each_row(text, columns, optional: [], row => books.push(book_in(row)))
 
   books
 }
@@ -32,14 +33,21 @@ fn book_in(row: Row) -> Book {
 
 pub fn read_shelves(text: Str) -> Shelves {
   var all = List<Shelf>()
-  each_row(text, ["shelf", "first", "last"], row => all.push(Shelf {
-    name: filled_cell(row, "shelf"),
-    first: call_number_in(row, "first"),
-    last: call_number_in(row, "last"),
-    line: row.line,
-  }))
+  each_row(text, ["shelf", "first", "last"], optional: ["first author", "first title"], row => {
+    all.push(shelf_in(row))
+  })
 
   Shelves.new(all) catch conflict { fail describe(conflict) }
+}
+
+fn shelf_in(row: Row) -> Shelf {
+  Shelf {
+    name: filled_cell(row, "shelf"),
+    first: call_number_in(row, "first"),
+    start: Start(optional_cell(row, "first author"), optional_cell(row, "first title")),
+    last: call_number_in(row, "last"),
+    line: row.line,
+  }
 }
 
 // A row that has a cell for each of the header's `names`.
@@ -47,13 +55,13 @@ data Row { line: Size, names: [Text], cells: [Text] }
 
 // Passes on each row that isn't blank, once the header is known to have these columns. The header
 // isn't left to `csv.named_reader`, which refuses a blank row that has too few cells.
-fn each_row(text: Str, columns: [Str], handle: fn(Row) fails Mistake) {
+fn each_row(text: Str, columns: [Str], optional: [Str], handle: fn(Row) fails Mistake) {
   separator = separator_of(text, columns)
   var reader = csv.reader(text, separator)
   has_header = next_filled_row(edit reader)
   if has_header { check_quotes(reader, separator, columns) }
   names: List<Text> = if has_header { reader.row.map(plain_words) } else { [] }
-  check_header(names, columns, if has_header { reader.line } else { 1 })
+  check_header(names, columns, optional, if has_header { reader.line } else { 1 })
 
   while next_filled_row(edit reader) {
     if reader.row.size != names.size {
@@ -120,11 +128,14 @@ fn next_filled_row(edit reader: csv.Reader) -> Bool {
   }
 }
 
-fn check_header(names: [Text], columns: [Str], line: Size) {
-  for column in columns {
+fn check_header(names: [Text], columns: [Str], optional: [Str], line: Size) {
+  for column in columns + optional {
     match names.count(name => name == column) {
-      0 => fail Mistake { line, message: "the header has no \"{column}\" column" }
-      1 => {}
+      0 if columns.has(column) => fail Mistake {
+        line,
+        message: "the header has no \"{column}\" column",
+      }
+      0 | 1 => {}
       else => fail Mistake { line, message: "the header has more than one \"{column}\" column" }
     }
   }
@@ -148,6 +159,10 @@ fn single_spaced(text: Str) -> Text {
 fn cell(row: Row, column: Str) -> Text {
   at = row.names.find_where(name => name == column) else panic("the header was checked")
   single_spaced(row.cells[at])
+}
+
+fn optional_cell(row: Row, column: Str) -> Text {
+  if row.names.any(name => name == column) { cell(row, column) } else { "" }
 }
 
 fn filled_cell(row: Row, column: Str) -> Text {
@@ -184,11 +199,17 @@ table status_named(name: Str) -> Status? {
 fn describe(conflict: Conflict) -> Mistake {
   (line, message) = match conflict {
     :backward(shelf) => (shelf.line, "shelf {shelf.name} ends before it starts")
-    :overlap(earlier, later) =>
-      (later.line, "shelf {later.name} overlaps shelf {earlier.name}, on line {earlier.line}")
+    :overlap(earlier, later) => (later.line, describe_overlap(earlier, later))
     :same_name(earlier, later) =>
       (later.line, "there's already a shelf {later.name}, on line {earlier.line}")
   }
 
   Mistake { line, message }
+}
+
+// Starts that are spelled differently may be the same, so that needs saying.
+fn describe_overlap(earlier: Shelf, later: Shelf) -> Text {
+  is_alike = not later.start.given().is_empty() and not later.starts_after(earlier.position())
+  reason = if is_alike { ": they start alike" } else { "" }
+  "shelf {later.name} overlaps shelf {earlier.name}, on line {earlier.line}{reason}"
 }

@@ -112,6 +112,26 @@ test "a mistake in the shelves is reported with its line" {
   expect shelves_mistake("A,600,699\nA,700,799") == "3: there's already a shelf A, on line 2"
 }
 
+test "a shelf's first author and first title are optional, together or apart" {
+  (columns, cells, given) = each(
+    ("", "", ""),
+    (",first author,first title", ", ,", ""),
+    (",First_Author", ", Ann  Lee", "Ann Lee"),
+    (",first title", ",Pies", "Pies"),
+    (",first title,first author", ",Pies,Ann Lee", "Ann Lee|Pies"),
+  )
+  shelves = read_shelves("shelf,first,last{columns}\nA,641,699{cells}")
+  expect shelves.all[0].start.given().join("|") == given
+}
+
+test "an optional column can't be there twice" {
+  column = each("first author", "first title")
+  expect read_shelves("shelf,first,last,{column},{column}") fails Mistake {
+    line: 1,
+    message: "the header has more than one \"{column}\" column",
+  }
+}
+
 fn line_not_utf8(bytes: [u8]) -> Size? {
   _ = decode(bytes) catch mistake { return mistake.line }
   none

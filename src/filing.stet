@@ -4,14 +4,13 @@ import unicode
 import ./call_number { CallNumber }
 
 // An author and a title, spelled so that alphabetical order is the order in which they're filed.
-// The default is the rank of two blanks.
 pub type Rank {
   // The key's first 8 bytes, which settle most comparisons without fetching it.
-  head: u64 = 0,
+  head: u64,
 
   // Each word is followed by a space, and a zero byte comes between the author and the title. Those
   // are before any letter or digit, so what ends first stands first.
-  key: Text = "\x00",
+  key: Text,
 }
 
 pub Rank is Equal, Ordered

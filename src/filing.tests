@@ -9,7 +9,6 @@ fn authors_rise(authors: [Str]) -> Bool { are_rising(authors.map(author => Rank.
 test "the author comes before the title, and what ends first stands first" {
   expect are_rising([Rank.of("", "Zebra"), Rank.of("Lee", "Zebra"), Rank.of("Lee, Ann", "Ant")])
   expect titles_rise(["", "New", "New York", "Newark"])
-  expect Rank.of("", "") == Rank {}
 }
 
 test "case, accents and apostrophes are ignored, and other punctuation parts words" {
@@ -81,5 +80,5 @@ test "ranks compare as lists of words do" (a: Work, b: Work, has_same_author: Bo
 }
 
 test "any text has a rank, and none is ahead of two blanks" (author: Text, title: Text) {
-  expect Rank {} <= Rank.of(author, title)
+  expect Rank.of("", "") <= Rank.of(author, title)
 }

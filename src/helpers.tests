@@ -2,16 +2,19 @@
 import ./call_number { CallNumber }
 import ./csv_files
 import ./library { Book, Library }
-import ./shelves { Shelf, Shelves }
+import ./shelves { Shelf, Shelves, Start }
 
 pub fn call(label: Str) -> CallNumber { CallNumber.read(label) else panic("that's a call number") }
 
-// Each range is written like "600-619", and is also its shelf's name.
+// Each range is written like "600-619", or "FIC A-FIC B;author;title", and is also its shelf's
+// name.
 pub fn shelves_of(ranges: [Str]) -> Shelves {
   var all = List<Shelf>()
   for at, range in ranges {
-    (first, some(last)) = range.cut('-') else panic("a range has a dash")
-    all.push(Shelf { name: range, first: call(first), last: call(last), line: at + 2 })
+    pieces = range.split(';').list()
+    (first, some(last)) = pieces[0].cut('-') else panic("a range has a dash")
+    start = Start(pieces.get(1) else "", pieces.get(2) else "")
+    all.push(Shelf { name: range, first: call(first), start, last: call(last), line: at + 2 })
   }
 
   Shelves.new(all)

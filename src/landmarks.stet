@@ -9,7 +9,7 @@ pub data Spot { shelf: Size?, gap: Size }
 pub data Landmarks { left: List<BookId>, right: List<BookId> }
 
 pub fn proper_spot(library: Library, id: BookId) -> Spot {
-  claim result.shelf == library.shelves.find(library.books[id].call)
+  claim result.shelf == library.shelves.find(library.books[id].position())
 
   Spot { shelf: library.homes[id], gap: id }
 }
@@ -35,10 +35,10 @@ pub fn around(library: Library, spot: Spot, sought: BookId) -> Landmarks {
 pub proof fn neighbors_are_on_their_own_sides(library: Library, id: BookId) {
   require id < library.books.size
 
-  spec call = library.books[id].call
+  spec book = library.books[id]
   claim if around(library, proper_spot(library, id), id) returns near {
-    near.left.all(other => not call.is_before(library.books[other].call))
-      and near.right.all(other => not library.books[other].call.is_before(call))
+    near.left.all(other => not book.is_before(library.books[other]))
+      and near.right.all(other => not library.books[other].is_before(book))
   }
 }
 
@@ -77,5 +77,5 @@ spec fn is_landmark(library: Library, id: Int, shelf: Size?, sought: Int) -> Boo
   0 <= id < library.books.size
     and id != sought
     and library.books[id].status is :checked_in
-    and (shelf is none or library.shelves.find(library.books[id].call) == shelf)
+    and (shelf is none or library.shelves.find(library.books[id].position()) == shelf)
 }

@@ -52,7 +52,7 @@ pub type Library {
   }
 
   claim @homes.size == @books.size
-  claim every id in 0..@books.size { @homes[id] == @shelves.find(@books[id].call) }
+  claim every id in 0..@books.size { @homes[id] == @shelves.find(@books[id].position()) }
 
 pub fn Library.new(take books: List<Book>, take shelves: Shelves) -> Library {
   // No book is lost or repeated, and identical copies keep their order.
@@ -62,7 +62,7 @@ pub fn Library.new(take books: List<Book>, take shelves: Shelves) -> Library {
 
   prove is_strict_weak_order(books, (a, b) => a.is_before(b))
   books.sort_with((a, b) => a.is_before(b))
-  homes = books.map(book => shelves.find(book.call))
+  homes = books.map(book => shelves.find(book.position()))
   search_texts = books.map(book => filing.folded("{book.title} {book.author}"))
   Library { books, shelves, homes, search_texts }
 }

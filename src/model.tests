@@ -5,14 +5,15 @@ import ./library { Book, Library, Status }
 import ./slips { Kind }
 
 // There are few of each part, so that ties and close neighbors are common.
-table Class | prefixes: Str | whole: Text {
-  cooking   | ""            | "641"
-  medicine  | ""            | "614"
-  junior    | "J"           | "641"
-  reference | "REF"         | "641"
-  fiction   | "FIC"         | ""
-  j_fiction | "J FIC"       | ""
-  easy      | "J E"         | ""
+// Several shelves start within each `crowded` label, or at one that it can be misread as.
+table Class | prefixes: Str | whole: Text | crowded: (Str, Str) {
+  cooking   | ""            | "641"       | ("6", "")
+  medicine  | ""            | "614"       | ("6", "")
+  junior    | "J"           | "641"       | ("6", "")
+  reference | "REF"         | "641"       | ("6", "")
+  fiction   | "FIC"         | ""          | ("", "ZA")
+  j_fiction | "J FIC"       | ""          | ("", "ZA")
+  easy      | "J E"         | ""          | ("", "MM")
 }
 
 type Digit = Int where it is 0 | 1 | 5 | 6 | 8 | 9
@@ -21,12 +22,12 @@ type Letter = Char where it is 'A' | 'M' | 'Z'
 type Author = List<Letter> where it.size <= 4
 
 // The author's full name, and where it's filed. A label's `author` is only a mark.
-table Writer | name: Str  | order: Int {
-  blank      | ""         | 0
-  zoe_ames   | "Zoe Ames" | 1
-  ann_lee    | "Ann Lee"  | 2
-  lee_ann    | "LEE, Ann" | 2
-  al_young   | "Al Young" | 3
+table Writer | written: Str | order: Int {
+  blank      | ""           | 0
+  zoe_ames   | "Zoe Ames"   | 1
+  ann_lee    | "Ann Lee"    | 2
+  lee_ann    | "LEE, Ann"   | 2
+  al_young   | "Al Young"   | 3
 }
 
 type Work = Int where 0 <= it <= 2
@@ -35,6 +36,7 @@ pub data Holding {
   class: Class,
   decimals: Decimals,
   author: Author,
+  is_crowded: Bool,  // has its class's crowded label, in place of those two
   writer: Writer,
   work: Work,
   status: Status,
@@ -59,52 +61,75 @@ fn Label.key(self) -> Text {
 fn spaced(words: [Text]) -> Text { words.filter(word => not word.is_empty()).join(" ") }
 
 // Each shelf's name and range, then its first key and the first that's beyond it. There are gaps,
-// and shelves inside others.
-const shelves: [(Str, Str, Str); 21] = [
+// shelves inside others, and shelves that start at an author or a title.
+const shelves: [(Str, Str, Str); 27] = [
   ("400-599", "400", "600"),
   ("600-614.5", "600", "6146"),
   ("614.51-614.56", "61451", "61457"),
-  ("614.6-619", "6146", "620"),
+  ("614.6-614.6;Ann Lee", "6146", "6147"),
+  ("614.6-619;Al Young;b20", "6146", "620"),
   ("640-641.1", "640", "6412"),
   ("641.5-641.58", "6415", "64159"),
   ("641.59-641.6", "64159", "6417"),
+  ("641.6-641.6;;b21", "6416", "6417"),
+  ("641.6-641.6;Lee, Ann", "6416", "6417"),
+  ("641.6-641.6;Ann Lee;b22", "6416", "6417"),
   ("641.61-641.65", "64161", "64166"),
   ("641.651-641.656", "641651", "641657"),
   ("641.8-699", "6418", "700"),
   ("FIC A-FIC AM", "FIC A", "FIC AN"),
   ("FIC AZ-FIC Z", "FIC AZ", "FID"),
-  ("FIC ZA-FIC ZA", "FIC ZA", "FIC ZB"),
+  ("FIC ZA-FIC ZA;Zoe Ames;b02", "FIC ZA", "FIC ZB"),
+  ("FIC ZA-FIC ZA;Al Young", "FIC ZA", "FIC ZB"),
   ("J 600-J 641.5", "J 600", "J 6416"),
   ("J 641.6-J 999", "J 6416", "J A"),
   ("J E A-J E MA", "J E A", "J E MB"),
-  ("J E MM-J E Z", "J E MM", "J F"),
+  ("J E MM-J E MM", "J E MM", "J E MN"),
+  ("J E MM-J E Z;Ann Lee", "J E MM", "J F"),
   ("J FIC A-J FIC M", "J FIC A", "J FIC N"),
   ("J FIC MA-J FIC MM", "J FIC MA", "J FIC MN"),
   ("REF 600-REF 641.1", "REF 600", "REF 6412"),
   ("REF 641.5-REF 999", "REF 6415", "REF A"),
 ]
 
-// Of the ranges that cover it, the one that starts last.
-fn Label.shelf(self) -> Size? {
-  key = @key()
-  shelves.find_last_where(((_, first, beyond)) => first <= key[..] < beyond)
-}
-
 pub data Copy { title: Text, writer: Writer, label: Label, status: Status }
 
 type Order = (Text, Int, Text)
 
-// Where it would stand if it had this label.
-fn Copy.order_as(self, label: Label) -> Order { (label.key(), @writer.order, @title) }
+fn Copy.order(self) -> Order { (@label.key(), @writer.order, @title) }
 
-fn Copy.order(self) -> Order { @order_as(@label) }
+fn start_of(shelf: Size) -> Order {
+  (name, first, _) = shelves[shelf]
+  pieces = name.split(';').list()
+  writer = Writer.all.first_where(one => one.written.equals_no_case_ascii(pieces.get(1) else ""))
+    else panic("it's one of the writers")
+  digit_count = first.bytes.count(byte => byte.is_digit())
+  key = if digit_count == 0 { "{first}" } else { first + "0".repeat(7 - digit_count) }
+  (key, writer.order, "{pieces.get(2) else ""}")
+}
+
+// Of the shelves that cover its label, the last to start at or before it, or else the first.
+fn Copy.shelf(self) -> Size? {
+  key = @label.key()
+  var found: Size? = none
+  for at, (_, first, beyond) in shelves {
+    if first <= key[..] < beyond and (found is none or start_of(at) <= @order()) { found = at }
+  }
+
+  found
+}
 
 // In the order given. Each title is unique, and is b and two digits.
 fn copies_of(holdings: [Holding]) -> List<Copy> {
   var copies = List<Copy>()
   for at, holding in holdings {
-    (whole, author) = (holding.class.whole, holding.author.map(letter => "{letter}").join(""))
-    decimals = holding.decimals.map(digit => "{digit}").join("")
+    whole = holding.class.whole
+    var decimals = holding.decimals.map(digit => "{digit}").join("")
+    var author = holding.author.map(letter => "{letter}").join("")
+    if holding.is_crowded {
+      (decimals, author) = ("{holding.class.crowded.0}", "{holding.class.crowded.1}")
+    }
+
     label = Label {
       prefixes: holding.class.prefixes.words().map(word => "{word}"),
       digits: if whole.is_empty() { "" } else { whole + decimals },
@@ -123,7 +148,7 @@ pub fn real_library(holdings: [Holding]) -> Library {
     one => Book(
       call: helpers.call(one.label.text()),
       title: one.title,
-      author: one.writer.name,
+      author: one.writer.written,
       status: one.status,
     )
   )
@@ -142,7 +167,7 @@ fn sides(copies: [Copy], sought: Copy, shelf: Size?, is_left: fn(Copy) -> Bool) 
   var found = Sides { left: [], right: [] }
   for one in copies {
     if one == sought or one.status is not :checked_in { continue }
-    if shelf is not none and one.label.shelf() != shelf { continue }
+    if shelf is not none and one.shelf() != shelf { continue }
     if is_left(one) { found.left.push(one.title) } else { found.right.push(one.title) }
   }
 
@@ -150,46 +175,49 @@ fn sides(copies: [Copy], sought: Copy, shelf: Size?, is_left: fn(Copy) -> Bool) 
 }
 
 pub fn proper_sides(copies: [Copy], sought: Copy) -> Sides {
-  sides(copies, sought, sought.label.shelf(), one => one.order() < sought.order())
+  sides(copies, sought, sought.shelf(), one => one.order() < sought.order())
 }
 
 pub data Place { shelf: Text, kind: Kind, filed_as: Text, sides: Sides }
 
 // The other shelves to check, likeliest first.
 pub fn places(copies: [Copy], sought: Copy) -> List<Place> {
-  var found = List<Place>(), seen = [sought.label.shelf()].list()
+  var found = List<Place>(), seen = [sought.shelf()].list()
   for kind in Kind.all {
-    for label in after_slip(kind, sought.label, copies) {
-      shelf = label.shelf() else continue
+    for stand_in in after_slip(kind, sought, copies) {
+      shelf = stand_in.shelf() else continue
       if seen.has(shelf) { continue }
       seen.push(shelf)
       near = sides(copies, sought, shelf, one => {
-        one.label.key() < label.key()
-          or (one.label.key() == label.key() and kind is not :missed_point_early)
+        one.order() < stand_in.order()
+          or (one.order() == stand_in.order() and kind is not :missed_point_early)
       })
 
-      found.push(Place { shelf: shelves[shelf].0, kind, filed_as: label.text(), sides: near })
+      filed_as = stand_in.label.text()
+      found.push(Place { shelf: shelves[shelf].0, kind, filed_as, sides: near })
     }
   }
 
   found
 }
 
-fn after_slip(kind: Kind, own: Label, copies: [Copy]) -> List<Label> {
+// The books that it ends up beside, or the book itself with each misread label.
+fn after_slip(kind: Kind, sought: Copy, copies: [Copy]) -> List<Copy> {
   var found = List<Label>()
+  own = sought.label
   digits = own.digits
   match kind {
     :overlooked_prefix => for at in 0..own.prefixes.size {
       found.push(Label { ..own, prefixes: own.prefixes[..at] + own.prefixes[at + 1..] })
     }
     :missed_point_late => for other in reverse peers(own, copies) {
-      if as_whole(other) < as_whole(own) {
-        return if other.key() > own.key() { [other] } else { [] }
+      if as_whole(other.label) < as_whole(own) {
+        return if other.label.key() > own.key() { [other] } else { [] }
       }
     }
     :missed_point_early => for other in peers(own, copies) {
-      if as_whole(other) > as_whole(own) {
-        return if other.key() < own.key() { [other] } else { [] }
+      if as_whole(other.label) > as_whole(own) {
+        return if other.label.key() < own.key() { [other] } else { [] }
       }
     }
     :swapped_digits => for at in reverse 1..digits.size {
@@ -211,7 +239,7 @@ fn after_slip(kind: Kind, own: Label, copies: [Copy]) -> List<Label> {
     }
   }
 
-  found
+  found.map(label => Copy { ..sought, label })
 }
 
 fn swapped(text: Str, at: Size) -> Text {
@@ -219,11 +247,11 @@ fn swapped(text: Str, at: Size) -> Text {
 }
 
 // The books that are in, and differ from `own` only after the point.
-fn peers(own: Label, copies: [Copy]) -> List<Label> {
-  copies.filter(one => one.status is :checked_in).map(one => one.label).filter(other => {
+fn peers(own: Label, copies: [Copy]) -> List<Copy> {
+  copies.filter(one => one.status is :checked_in).filter(other => {
     not own.digits.is_empty()
-      and other.prefixes == own.prefixes
-      and other.digits.starts_with(own.digits[..3])
+      and other.label.prefixes == own.prefixes
+      and other.label.digits.starts_with(own.digits[..3])
   })
 }
 

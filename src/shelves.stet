@@ -1,8 +1,25 @@
-// The shelves, and which one a call number belongs on.
+// The shelves, and which one a book belongs on.
 import ./call_number { CallNumber, Part }
+import ./filing { Position, Rank }
+
+// Where a shelf starts within its first call number. Two blanks are the start of that call number.
+pub type Start { pub readonly author: Text, pub readonly title: Text, pub readonly rank: Rank }
+
+pub fn Start.new(take author: Text, take title: Text) -> Start {
+  Start { rank: Rank.of(author, title), author, title }
+}
+
+// Whichever of the author and the title aren't blank, as they were written.
+pub fn Start.given(self) -> List<Text> { [@author, @title].filter(text => not text.is_empty()) }
 
 // `line` is where the shelf is in its file.
-pub data Shelf { name: Text, first: CallNumber, last: CallNumber, line: Size }
+pub data Shelf { name: Text, first: CallNumber, start: Start, last: CallNumber, line: Size }
+
+pub fn Shelf.position(self) -> Position { Position { call: @first, rank: @start.rank } }
+
+pub fn Shelf.starts_after(self, position: Position) -> Bool { position.is_before(@position()) }
+
+fn Shelf.is_before(self, other: Shelf) -> Bool { other.starts_after(@position()) }
 
 pub fn Shelf.covers(self, call: CallNumber) -> Bool {
   not call.is_before(@first) and @reaches(call)
@@ -23,9 +40,9 @@ pub type Conflict = backward(Shelf) | overlap(Shelf, Shelf) | same_name(Shelf, S
 // For a call number that's beyond shelf i, only the first `fallbacks[i]` shelves are left to try.
 // Without that, each book in a gap would be tried on every earlier shelf.
 pub type Shelves { pub readonly all: List<Shelf>, fallbacks: List<Size> }
-  // They're in call number order.
+  // They're in the order of their starts.
   claim every i in 0..@all.size {
-    every j in i + 1..@all.size { not @all[j].first.is_before(@all[i].first) }
+    every j in i + 1..@all.size { not @all[j].is_before(@all[i]) }
   }
 
   // A name tells the librarian which shelf is meant.
@@ -36,7 +53,7 @@ pub type Shelves { pub readonly all: List<Shelf>, fallbacks: List<Size> }
   // None is backward, and none starts before the last call number of the one ahead of it.
   claim every shelf in @all { shelf.covers(shelf.first) }
   claim every i in 1..@all.size {
-    @all[i - 1].first.is_before(@all[i].first) and not @all[i].first.is_before(@all[i - 1].last)
+    @all[i - 1].is_before(@all[i]) and not @all[i].first.is_before(@all[i - 1].last)
   }
 
   claim @fallbacks.size == @all.size and are_safe(@fallbacks, @all)
@@ -64,8 +81,8 @@ pub fn Shelves.new(take all: List<Shelf>) -> Shelves {
     named[shelf.name] = shelf
   }
 
-  prove is_strict_weak_order(all, (a, b) => a.first.is_before(b.first))
-  all.sort_with((a, b) => a.first.is_before(b.first))
+  prove is_strict_weak_order(all, (a, b) => a.is_before(b))
+  all.sort_with((a, b) => a.is_before(b))
   prove every i in 0..all.size {
     every j in i + 1..all.size { all[i].name != all[j].name }
   }
@@ -101,28 +118,41 @@ fn fallbacks_of(all: [Shelf]) -> List<Size> {
 
 // A shelf may start at the call number where the one before it ends, as signs often say.
 fn overlaps(shelf: Shelf, next: Shelf) -> Bool {
-  next.first.is_before(shelf.last) or next.first.parts == shelf.first.parts
+  next.first.is_before(shelf.last) or not shelf.is_before(next)
 }
 
-// Of the shelves whose ranges cover `call`, returns the position of the one that starts last.
-pub fn Shelves.find(self, call: CallNumber) -> Size? {
-  // Nobody is told that a call number has no shelf while a range covers it.
+// Of the shelves whose ranges cover its call number, returns the index of the last to start at or
+// before `position`, or of the first if they all start after it.
+pub fn Shelves.find(self, position: Position) -> Size? {
+  spec call = position.call
+
+  // Nobody is told that a book has no shelf while a range covers its call number.
   claim (result is none) == @all.all(shelf => not shelf.covers(call))
 
   claim if result is some(at) { at < @all.size and @all[at].covers(call) }
   claim if result is some(at) {
-    every later in at + 1..@all.size { not @all[later].covers(call) }
-  }
-
-  prove every i in 0..@all.size {
-    every j in i + 1..@all.size {
-      if call.is_before(@all[i].first) { call.is_before(@all[j].first) }
+    every later in at + 1..@all.size {
+      if @all[later].covers(call) { @all[later].starts_after(position) }
     }
-  } by {
-    call_number.order_is_consistent(call, @all[j].first, @all[i].first)
   }
 
-  started = @all.partition_point(shelf => not call.is_before(shelf.first))
+  claim if result is some(at) and @all[at].starts_after(position) {
+    every earlier in 0..at { not @all[earlier].covers(call) }
+  }
+
+  started = @all.partition_point(shelf => not shelf.starts_after(position))
+  if @last_to_reach(position.call, started) is some(at) { return at }
+  if started < @all.size and @all[started].covers(position.call) { started } else { none }
+}
+
+// The last of the first `started` shelves to reach `call`.
+fn Shelves.last_to_reach(self, call: CallNumber, started: Size) -> Size? {
+  require started <= @all.size
+  claim if result is some(at) { at < started and @all[at].reaches(call) }
+  claim every i in 0..started {
+    if @all[i].reaches(call) { result is some(at) and i <= at }
+  }
+
   var count = started
   while count > 0 and not @all[count - 1].reaches(call) {
     invariant 0 <= count <= started and every i in count..started { not @all[i].reaches(call) }
@@ -162,15 +192,15 @@ proof fn reaches_all_before(shelf: Shelf, earlier: CallNumber, call: CallNumber)
 // Whatever stands between two books of a shelf belongs on it too, or on one that starts later.
 pub proof fn only_later_shelves_make_holes(
   shelves: Shelves,
-  a: CallNumber,
-  b: CallNumber,
-  c: CallNumber,
+  a: Position,
+  b: Position,
+  c: Position,
   at: Size,
 ) {
   require not b.is_before(a), not c.is_before(b), shelves.find(a) == at, shelves.find(c) == at
   claim shelves.find(b) is some(between) and between >= at
 
-  reaches_all_before(shelves.all[at], b, c)
+  reaches_all_before(shelves.all[at], b.call, c.call)
 }
 
 // Whether some shelf's range starts or ends in a collection with this prefix, such as J or FIC.

@@ -1,8 +1,12 @@
 import ./helpers { call, shelves_of }
 
-fn shelf_for(label: Str, ranges: [Str]) -> Text {
-  shelves = shelves_of(ranges)
-  if shelves.find(call(label)) is some(at) { shelves.all[at].name } else { "none" }
+fn shelf_for(label: Str, ranges: [Str], author: Str = "", title: Str = "") -> Text {
+  (shelves, number, rank) = (shelves_of(ranges), call(label), Rank.of(author, title))
+  if shelves.find(Position { call: number, rank }) is some(at) {
+    shelves.all[at].name
+  } else {
+    "none"
+  }
 }
 
 test "a shelf is found by fractions, whatever order the shelves were given in" {
@@ -41,6 +45,20 @@ test "a shelf resumes after one that's inside its range" {
   expect shelf_for("600", ranges) == "none"
 }
 
+test "a book belongs on the last shelf to start at or before it, or else on the first" {
+  ranges = ["5-6;Lee;Pies", "5-5;Lee", "5-5;Kay;Jam"]
+  expect shelf_for("5", ranges, each("", "Kay")) == "5-5;Kay;Jam"
+  expect shelf_for("5", ranges, "Lee", each("", "Pie")) == "5-5;Lee"
+  expect shelf_for("5", ranges, "LEE", each("The Pies", "Tarts")) == "5-6;Lee;Pies"
+  expect shelf_for("5 A", ranges) == "5-6;Lee;Pies"
+}
+
+test "the books ahead of an inner shelf's start stay on the outer one" {
+  ranges = ["500-599", "599.1-599.1", "599.5-599.5;Lee"]
+  expect shelf_for("599.5", ranges, "Kay") == "500-599"
+  expect shelf_for("599.5", ranges, "Lee") == "599.5-599.5;Lee"
+}
+
 test "a call number beyond a shelf isn't tried on those that end no later" {
   expect shelves_of(["100-200", "200-300", "300-400"]).fallbacks == [0, 0, 0]
   expect shelves_of(["FIC A-FIC", "FIC B-FIC", "FIC C-FIC"]).fallbacks == [0, 0, 0]
@@ -52,6 +70,8 @@ test "ranges that can't be right are refused" {
   expect shelves_of(["600-650", "640-699"]) fails :overlap(_, _)
   expect shelves_of(["610-620", "600-699"]) fails :overlap(_, _)
   expect shelves_of(["600-600", "600-699"]) fails :overlap(_, _)
+  expect shelves_of(["600-600;Lee;Pies", "600-699;LEE;The Pies"]) fails :overlap(_, _)
+  expect shelves_of(["600-650;Kay", "600-699;Lee"]) fails :overlap(_, _)
   expect shelves_of(["600-699", "600-699"]) fails :same_name(_, _)
 }
 
@@ -94,5 +114,52 @@ test "of the ranges that cover a number, the one that starts last gets it" (draw
     latest = covering.max_by(range => span(range.first).0)
     expect shelf_for("5.{number.zero_pad(3)}", names.map(name => name[..]))
       == (latest?.name() else "none")
+  }
+}
+
+// Authors are digits here, so that they sort as numbers. The one at 0 is blank.
+type Author = Int where 0 <= it <= 3
+type ShortDecimals = Decimals where it.size <= 1
+data Split { first: ShortDecimals, last: ShortDecimals, author: Author }
+
+fn Split.name(self) -> Text { "{label_of(@first)}-{label_of(@last)};{name_of(@author)}" }
+
+fn Split.start(self) -> (Int, Int) { (span(@first).0, @author) }
+
+fn name_of(author: Int) -> Text {
+  if author == 0 { "" } else { "{author}" }
+}
+
+// Their starts differ, and the later starts no sooner than the other's last.
+fn can_both_stand(a: Split, b: Split) -> Bool {
+  (earlier, later) = if a.start() < b.start() { (a, b) } else { (b, a) }
+  a.start() != b.start() and span(later.first).0 >= span(earlier.last).0
+}
+
+test "shelves that start within a call number share it out by their starts" (drawn: List<Split>) {
+  var splits = List<Split>()
+  for split in drawn.filter(one => span(one.first).0 < span(one.last).1) {
+    names = (splits + [split]).map(one => one.name())
+    is_accepted = {
+      _ = shelves_of(names.map(name => name[..]))
+      true
+    } catch _ {
+      false
+    }
+
+    expect is_accepted == splits.all(other => can_both_stand(other, split))
+    if is_accepted { splits.push(split) }
+  }
+
+  names = splits.map(split => split.name())
+  for number in 0..=400 by 50 {
+    covering = splits
+      .filter(split => span(split.first).0 <= number < span(split.last).1)
+      .sorted_by(split => split.start())
+    for author in 0..=4 {
+      home = covering.last_where(split => split.start() <= (number, author)) else covering.first()
+      expect shelf_for("5.{number.zero_pad(3)}", names.map(name => name[..]), name_of(author))
+        == (home?.name() else "none")
+    }
   }
 }

@@ -1,5 +1,6 @@
 // The slips that a shelver could make with one book, and how each would have them file it.
 import ./call_number { CallNumber }
+import ./filing { Position }
 import ./library { Book, BookId, Library }
 import ./misreadings { Spelling }
 import ./shelves { Shelves }
@@ -16,8 +17,20 @@ pub table Kind       | title: Str             | outcome: Str {
   look_alike_digit   | "Look-alike digit"     | "read as"
 }
 
-// For a missed decimal point, `filed_as` is the call number of the book that it ends up beside.
-pub data Slip { kind: Kind, filed_as: CallNumber }
+// A slip either misreads the call number as `filed_as`, or leaves the book beside a `neighbor`,
+// whose call number that is.
+pub data Slip { kind: Kind, filed_as: CallNumber, neighbor: BookId? = none }
+
+// The shelf that the book `id` ends up on.
+pub fn Slip.shelf(self, library: Library, id: BookId) -> Size? {
+  if @neighbor is some(other) { return library.homes[other] }
+  library.shelves.find(@position_of(library.books[id]))
+}
+
+// A book whose call number is misread keeps its own author and title.
+pub fn Slip.position_of(self, book: Book) -> Position {
+  Position { call: @filed_as, rank: book.rank }
+}
 
 // A wrong spelling of the word at position `at` in a call number. It's empty if it was overlooked.
 data Misreading { kind: Kind, at: Size, word: Spelling }
@@ -31,7 +44,10 @@ pub spec fn are_likeliest_first(slips: [Slip]) -> Bool {
 // A book that's named as a neighbor is one that's in.
 pub spec fn has_no_absent_neighbor(slip: Slip, books: [Book]) -> Bool {
   slip.kind is not :missed_point_late | :missed_point_early
-    or any book in books { book.call == slip.filed_as and book.status is :checked_in }
+    or (slip.neighbor is some(id)
+      and id < books.size
+      and books[id].call == slip.filed_as
+      and books[id].status is :checked_in)
 }
 
 pub fn for_book(library: Library, id: BookId) -> List<Slip> {
@@ -143,7 +159,7 @@ fn is_dewey(words: [Text], at: Size) -> Bool {
 
 // Returns none if the slip makes a number too large to be a call number.
 fn apply(misreading: Misreading, words: [Text]) -> Slip? {
-  claim if result is some(slip) { slip.kind == misreading.kind }
+  claim if result is some(slip) { slip.kind == misreading.kind and slip.neighbor is none }
   claim result?.filed_as == CallNumber.read(misread_words(misreading, words).join(" "))
 
   label = misread_words(misreading, words).join(" ")
@@ -185,16 +201,16 @@ fn text_of(chars: [Char]) -> Text {
 // the left, before the first one that seems larger. It's a slip if that book is on the wrong side.
 // `at` is the number's position in `call`.
 spec fn is_missed_point(slip: Slip, books: [Book], call: CallNumber, at: Size) -> Bool {
-  any id, book in books {
-    book.call == slip.filed_as and match slip.kind {
-      :missed_point_late => call.is_before(book.call)
-        and stops_from_right(book, call, at)
-        and every later in id + 1..books.size { not stops_from_right(books[later], call, at) }
-      :missed_point_early => book.call.is_before(call)
-        and stops_from_left(book, call, at)
-        and every earlier in 0..id { not stops_from_left(books[earlier], call, at) }
-      else => false
-    }
+  id = slip.neighbor else return false
+  book = books.get(id) else return false
+  book.call == slip.filed_as and match slip.kind {
+    :missed_point_late => call.is_before(book.call)
+      and stops_from_right(book, call, at)
+      and every later in id + 1..books.size { not stops_from_right(books[later], call, at) }
+    :missed_point_early => book.call.is_before(call)
+      and stops_from_left(book, call, at)
+      and every earlier in 0..id { not stops_from_left(books[earlier], call, at) }
+    else => false
   }
 }
 
@@ -202,19 +218,17 @@ fn missed_points(books: [Book], call: CallNumber, at: Size) -> List<Slip> {
   claim every slip: Slip { result.has(slip) == is_missed_point(slip, books, call, at) }
 
   // The book that's named as a neighbor is one that's in.
-  claim every slip in result {
-    any book in books { book.call == slip.filed_as and book.status is :checked_in }
-  }
+  claim every slip in result { has_no_absent_neighbor(slip, books) }
 
   var slips = List<Slip>()
   if books.find_last_where(book => stops_from_right(book, call, at)) is some(last)
       and call.is_before(books[last].call) {
-    slips.push(Slip { kind: :missed_point_late, filed_as: books[last].call })
+    slips.push(Slip { kind: :missed_point_late, filed_as: books[last].call, neighbor: last })
   }
 
   if books.find_where(book => stops_from_left(book, call, at)) is some(first)
       and books[first].call.is_before(call) {
-    slips.push(Slip { kind: :missed_point_early, filed_as: books[first].call })
+    slips.push(Slip { kind: :missed_point_early, filed_as: books[first].call, neighbor: first })
   }
 
   slips

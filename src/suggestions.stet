@@ -1,7 +1,6 @@
 // The other shelves to check for a missing book.
 import ./landmarks { Spot }
 import ./library { BookId, Library }
-import ./shelves { Shelves }
 import ./slips { Slip }
 
 // `shelf` is a position in `Shelves.all`.
@@ -10,7 +9,7 @@ pub data Suggestion { shelf: Size, slip: Slip }
 // Returns the likeliest first.
 pub fn for_book(library: Library, id: BookId) -> List<Suggestion> {
   spec candidates = slips.for_book(library, id)
-  spec home = library.shelves.find(library.books[id].call)
+  spec home = library.shelves.find(library.books[id].position())
 
   // Nobody is sent back to the shelf where the book belongs, or to another shelf twice.
   claim every found in result { found.shelf != home }
@@ -20,12 +19,12 @@ pub fn for_book(library: Library, id: BookId) -> List<Suggestion> {
 
   // Each shelf comes with one of the book's slips, which really leads there.
   claim every found in result {
-    candidates.has(found.slip) and library.shelves.find(found.slip.filed_as) == found.shelf
+    candidates.has(found.slip) and found.slip.shelf(library, id) == found.shelf
   }
 
   // Every other shelf that a slip leads to is listed, under a slip that's at least as likely.
   claim every slip in candidates {
-    if library.shelves.find(slip.filed_as) is some(shelf) and shelf != home {
+    if slip.shelf(library, id) is some(shelf) and shelf != home {
       result.any(found => found.shelf == shelf and Int(found.slip.kind) <= Int(slip.kind))
     }
   }
@@ -37,11 +36,12 @@ pub fn for_book(library: Library, id: BookId) -> List<Suggestion> {
     every j in 0..i { Int(result[j].slip.kind) <= Int(result[i].slip.kind) }
   }
 
-  one_per_shelf(slips.for_book(library, id), library.shelves, library.homes[id])
+  one_per_shelf(slips.for_book(library, id), library, id)
 }
 
-// Keeps the first slip that leads to each shelf other than `home`.
-fn one_per_shelf(candidates: [Slip], shelves: Shelves, home: Size?) -> List<Suggestion> {
+// Keeps the first slip that leads to each shelf other than the book's own.
+fn one_per_shelf(candidates: [Slip], library: Library, id: BookId) -> List<Suggestion> {
+  spec home = library.homes[id]
   proved require slips.are_likeliest_first(candidates)
   claim every found in result { found.shelf != home }
   claim every i in 0..result.size {
@@ -52,20 +52,20 @@ fn one_per_shelf(candidates: [Slip], shelves: Shelves, home: Size?) -> List<Sugg
 
   // Each shelf comes with one of the slips, which really leads there.
   claim every found in result {
-    candidates.has(found.slip) and shelves.find(found.slip.filed_as) == found.shelf
+    candidates.has(found.slip) and found.slip.shelf(library, id) == found.shelf
   }
 
   // No other shelf that a slip leads to is left out, or given a less likely slip.
   claim every slip in candidates {
-    if shelves.find(slip.filed_as) is some(shelf) and shelf != home {
+    if slip.shelf(library, id) is some(shelf) and shelf != home {
       result.any(found => found.shelf == shelf and Int(found.slip.kind) <= Int(slip.kind))
     }
   }
 
   var kept = List<Suggestion>()
   for slip in candidates {
-    shelf = shelves.find(slip.filed_as) else continue
-    if shelf != home and not kept.any(found => found.shelf == shelf) {
+    shelf = slip.shelf(library, id) else continue
+    if shelf != library.homes[id] and not kept.any(found => found.shelf == shelf) {
       kept.push(Suggestion { shelf, slip })
     }
   }
@@ -73,24 +73,26 @@ fn one_per_shelf(candidates: [Slip], shelves: Shelves, home: Size?) -> List<Sugg
   kept
 }
 
-// Where on the suggested shelf the book would have been put.
-pub fn Suggestion.spot(self, library: Library) -> Spot {
+// Where on the suggested shelf the book `sought` would have been put.
+pub fn Suggestion.spot(self, library: Library, sought: BookId) -> Spot {
+  require sought < library.books.size
+  require if @slip.neighbor is some(other) { other < library.books.size }
   claim result.shelf == @shelf and result.gap <= library.books.size
 
   // The books ahead of the place are just those that the shelver would have passed.
   claim every id, book in library.books {
-    (id < result.gap)
-      == if @slip.kind is :missed_point_early {
-        book.call.is_before(@slip.filed_as)
-      } else {
-        not @slip.filed_as.is_before(book.call)
-      }
+    (id < result.gap) == match @slip.neighbor {
+      some(other) => id < other or (id == other and @slip.kind is not :missed_point_early)
+      none => not @slip.position_of(library.books[sought]).is_before(book.position())
+    }
   }
 
-  gap = if @slip.kind is :missed_point_early {
-    library.books.partition_point(book => book.call.is_before(@slip.filed_as))
-  } else {
-    library.books.partition_point(book => not @slip.filed_as.is_before(book.call))
+  gap = match @slip.neighbor {
+    some(other) => if @slip.kind is :missed_point_early { other } else { other + 1 }
+    none => {
+      misread = @slip.position_of(library.books[sought])
+      library.books.partition_point(book => not misread.is_before(book.position()))
+    }
   }
 
   Spot { shelf: @shelf, gap }

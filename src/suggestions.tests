@@ -36,7 +36,8 @@ test "a book with no shelf of its own still has suggestions" {
 test "after a missed decimal point, the book is on the right side of its neighbor" {
   labels = ["641.55", "641.333", "641.444", "641.6", "641.7", "641.777"]
   library = library_of(labels, ["641.3-641.4", "641.5-641.5", "641.6-641.9"])
-  spots = for_book(library, first_book(library, labels)).map(found => found.spot(library))
+  id = first_book(library, labels)
+  spots = for_book(library, id).map(found => found.spot(library, id))
   expect spots == [Spot { shelf: 2, gap: 5 }, Spot { shelf: 0, gap: 0 }]
 }
 
@@ -129,7 +130,7 @@ test "each book's places and landmarks agree with a model of a whole library" (h
       shelf: library.shelves.all[found.shelf].name,
       kind: found.slip.kind,
       filed_as: found.slip.filed_as.label,
-      sides: sides_of(library, found.spot(library), id),
+      sides: sides_of(library, found.spot(library, id), id),
     })
 
     expect places == model.places(copies, sought)
@@ -143,7 +144,7 @@ fn all_places(library: Library) -> List<(Text, Spot, List<(Kind, Spot)>)> {
     id => (
       library.books[id].title,
       landmarks.proper_spot(library, id),
-      for_book(library, id).map(found => (found.slip.kind, found.spot(library))),
+      for_book(library, id).map(found => (found.slip.kind, found.spot(library, id))),
     ),
   )
 }

@@ -112,7 +112,7 @@ fn chosen_place(library: Library, places: Places) {
   chosen = places.suggestions[places.selected]
   sign = shelf_sign(library, chosen.shelf)
   ui.label("{places.selected + 1} of {places.suggestions.size}. {sign}")
-  shelf_picture(library, places.book, chosen.spot(library), :ghost, "▲ look here")
+  shelf_picture(library, places.book, chosen.spot(library, places.book), :ghost, "▲ look here")
 }
 
 // Returns the selected row.
@@ -239,5 +239,7 @@ fn shortened(name: Str, columns: Size) -> Text {
 
 fn shelf_sign(library: Library, position: Size?) -> Text {
   shelf = library.shelves.all[position else return "No shelf's range covers this call number."]
-  "Shelf {shelf.name}: {shelf.first.label} to {shelf.last.label}"
+  given = shelf.start.given()
+  start = if given.is_empty() { "" } else { " ({given.join("; ")})" }
+  "Shelf {shelf.name}: {shelf.first.label}{start} to {shelf.last.label}"
 }

@@ -216,6 +216,135 @@ test "a slip can lead to the part of a shelf that follows an inner one" {
   expect rows.has("█│ NES ││ PIC ││ PRA │╎ PAT ╎█")
 }
 
+// Patterson fills three shelves.
+const patterson_holdings = """
+  call number,title,author,status
+  FIC PAT,Zoo,"Patterson, James",in
+  FIC PAT,The Jester,James Patterson,in
+  FIC PAT,10th Anniversary,James Patterson,in
+  FIC PAT,Sail,James Patterson,in
+  FIC PAT,Cross,James Patterson,in
+  FIC PAT,2nd Chance,James Patterson,in
+  FIC PAT,Run,Ann Patchett,in
+  FIC NES,Snowman,Jo Nesbo,in
+  FIC PRA,Mort,Terry Pratchett,in
+  J FIC PAT,Middle School,James Patterson,in
+  """
+
+const patterson_shelves = """
+  shelf,first,last,first author,first title
+  F3,FIC PAT,FIC Z,James Patterson,The Quickie
+  F2,FIC PAT,FIC PAT,"Patterson, James",Cross
+  F1,FIC N,FIC PAT,,
+  K,J FIC A,J FIC Z,,
+  """
+
+fn patterson() -> Library { library_in(patterson_holdings, patterson_shelves) }
+
+// The title on each spine from left to right, with _ for the sought book's.
+fn spines_after(library: Library, keys: Str) -> List<Text> {
+  rows = frame_after(library, keys).text().lines().map(row => row.char_list())
+  board = rows.find_where(row => row.has('▀')) else panic("there's a shelf")
+  var titles = List<Text>(), start = 0
+  for column, char in rows[board - 1] {
+    if char is '└' | '╚' { start = column + 1 }
+    if char is not '┘' | '╝' { continue }
+    face = rows[..board]
+      .filter(row => row.get(start - 1) == '│')
+      .map(row => row[start..column].map(letter => "{letter}").join(""))
+    title = face.map(line => line.trim()).join("\n").cut_text("\n\n").0.replace("\n", " ")
+    titles.push(if face.is_empty() { "_" } else { title })
+  }
+
+  titles
+}
+
+test "one call number is browsed over several shelves" {
+  expect rows_after(patterson(), "")[4..14] == [
+    "F1 FIC NES Snowman Jo Nesbo",
+    "F1 FIC PAT Run Ann Patchett",
+    "F1 FIC PAT 2nd Chance James Patterson",
+    "F1 FIC PAT 10th Anniversary James Patterson",
+    "F2 FIC PAT Cross James Patterson",
+    "F2 FIC PAT The Jester James Patterson",
+    "F3 FIC PAT Sail James Patterson",
+    "F3 FIC PAT Zoo Patterson, James",
+    "F3 FIC PRA Mort Terry Pratchett",
+    "K J FIC PAT Middle School James Patterson",
+  ]
+  for presses, title in ["Snowman", "Cross", "Sail", "Middle School"] {
+    expect selected_in(patterson(), right.repeat(presses)).contains(title)
+  }
+}
+
+test "a book is drawn among its own shelf's part of the call number" {
+  expect rows_after(patterson(), "/jester\r")[2]
+    == "Shelf F2: FIC PAT (Patterson, James; Cross) to FIC PAT"
+  expect spines_after(patterson(), "/jester\r") == ["Cross", "_"]
+}
+
+test "a misread call number goes by the book's own author and title" {
+  expect rows_after(patterson(), "/middle\r\r")[4..7].filter(row => not row.contains("─")) == [
+    "F2 Overlooked prefix read as FIC PAT",
+    "1 of 1. Shelf F2: FIC PAT (Patterson, James; Cross) to FIC PAT",
+  ]
+  expect spines_after(patterson(), "/middle\r\r") == ["Cross", "The Jester", "_"]
+}
+
+test "a misread book goes after its equals" {
+  holdings = patterson_holdings.replace("Middle School", "A Cross")
+  expect spines_after(library_in(holdings, patterson_shelves), "/cross{down}\r\r")
+    == ["Cross", "_", "The Jester"]
+}
+
+// The shelf of each book that's listed.
+fn shelves_listed(shelves: Str) -> Text {
+  rows_after(library_in(patterson_holdings, shelves), "")[4..14]
+    .map(row => row.cut(' ').0)
+    .join(" ")
+}
+
+test "the first shelf of a call number has the books ahead of its start" {
+  expect shelves_listed(patterson_shelves.replace("F1,FIC N,FIC PAT,,", ""))
+    == "(none) F2 F2 F2 F2 F2 F3 F3 F3 K"
+}
+
+test "a shelf with no first title starts where its author does" {
+  shelves = patterson_shelves.replace(`"Patterson, James",Cross`, "Patterson,")
+  expect shelves_listed(shelves) == "F1 F1 F2 F2 F2 F2 F3 F3 F3 K"
+  expect rows_after(library_in(patterson_holdings, shelves), right)[1]
+    == "Shelf F2: FIC PAT (Patterson) to FIC PAT"
+}
+
+test "a shelf's line may have only a title" {
+  library = library_in(
+    "call number,title,author,status\n5,Zoo,,in",
+    "shelf,first,last,first title\nA,5,6,Yak",
+  )
+  expect rows_after(library, "")[1] == "Shelf A: 5 (Yak) to 6"
+}
+
+test "a missed decimal point leads to the shelf of the very book at which it stops" {
+  (status, shelf, neighbor) = each(("in", "C", "Tarts"), ("on loan", "B", "Cakes"))
+  holdings = """
+    call number,title,author,status
+    641.5945 HAZ,Pasta,,in
+    641.86 LEE,Cakes,Ann Lee,in
+    641.86 LEE,Tarts,Ann Lee,{status}
+    """
+  shelves = """
+    shelf,first,last,first author,first title
+    A,641,641.7,,
+    B,641.8,641.86 LEE,,
+    C,641.86 LEE,641.89,Ann Lee,Pies
+    """
+  library = library_in(holdings, shelves)
+  rows = rows_after(library, "/pasta\r\r")
+  expect rows[4] == "{shelf} Missed decimal point as a whole number, it follows 641.86 LEE"
+  expect rows[6].starts_with("1 of 1. ")
+  expect spines_after(library, "/pasta\r\r") == [neighbor, "_"]
+}
+
 test "a spreadsheet's decimal commas are read as points, and shown as they were written" {
   holdings = """
     call number;title;author;status
