@@ -31,12 +31,17 @@ fn book_in(row: Row) -> Book {
   )
 }
 
-pub fn read_shelves(text: Str) -> Shelves {
+pub fn read_shelves(text: Str, books: [Book]) -> Shelves {
   var all = List<Shelf>()
   each_row(text, ["shelf", "first", "last"], optional: ["first author", "first title"], row => {
     all.push(shelf_in(row))
-  })
+  }) catch mistake {
+    check_authors(all, books)  // A mistake in an earlier row comes first.
+    fail mistake
+  }
 
+  // A misspelled author can put the shelves out of order, so this comes before any conflict.
+  check_authors(all, books)
   Shelves.new(all) catch conflict { fail describe(conflict) }
 }
 
@@ -47,6 +52,25 @@ fn shelf_in(row: Row) -> Shelf {
     start: Start(optional_cell(row, "first author"), optional_cell(row, "first title")),
     last: call_number_in(row, "last"),
     line: row.line,
+  }
+}
+
+// A first title under an author that no book has, such as a bare surname, would put the shelf's
+// start ahead of all the titles that were meant, or after them.
+fn check_authors(shelves: [Shelf], books: [Book]) {
+  titled = shelves.filter(shelf => not shelf.start.title.is_empty())
+  if titled.is_empty() { return }
+
+  var unseen = Set.of(titled.map(shelf => (shelf.first.parts[..], shelf.start.rank.author())))
+  for book in books {
+    _ = unseen.swap_remove((book.call.parts[..], book.rank.author()))
+  }
+
+  for shelf in titled {
+    if not unseen.has((shelf.first.parts[..], shelf.start.rank.author())) { continue }
+    author = shelf.start.author
+    wanted = if author.is_empty() { "a blank author" } else { "the author \"{author}\"" }
+    fail Mistake { line: shelf.line, message: "no book at {shelf.first.label} has {wanted}" }
   }
 }
 

@@ -8,7 +8,7 @@ fn holdings_mistake(text: Str) -> Text {
 }
 
 fn shelves_mistake(rows: Str) -> Text {
-  _ = read_shelves("shelf,first,last\n{rows}") catch e { return "{e.line}: {e.message}" }
+  _ = read_shelves("shelf,first,last\n{rows}", []) catch e { return "{e.line}: {e.message}" }
   "none"
 }
 
@@ -120,16 +120,39 @@ test "a shelf's first author and first title are optional, together or apart" {
     (",first title", ",Pies", "Pies"),
     (",first title,first author", ",Pies,Ann Lee", "Ann Lee|Pies"),
   )
-  shelves = read_shelves("shelf,first,last{columns}\nA,641,699{cells}")
+  books = read_holdings("{header}641,Jam,Ann Lee,in\n641,Tea,,in")
+  shelves = read_shelves("shelf,first,last{columns}\nA,641,699{cells}", books)
   expect shelves.all[0].start.given().join("|") == given
 }
 
 test "an optional column can't be there twice" {
   column = each("first author", "first title")
-  expect read_shelves("shelf,first,last,{column},{column}") fails Mistake {
+  expect read_shelves("shelf,first,last,{column},{column}", []) fails Mistake {
     line: 1,
     message: "the header has more than one \"{column}\" column",
   }
+}
+
+fn start_mistake(rows: Str) -> Text {
+  books = read_holdings("{header}641.5,Jam,Ann Lee,lost\n641.5 K,Tea,Al Kay,in\n700,Art,,out")
+  _ = read_shelves("shelf,first,last,first author,first title\n{rows}", books) catch e {
+    return "{e.line}: {e.message}"
+  }
+
+  "none"
+}
+
+test "a first title needs a book by its author at that call number, of any status" {
+  expect start_mistake(each(`A,641.50,699,"LÉE, ann",Pies`, "A,700,799,,Pies", "A,1,2,Nobody,"))
+    == "none"
+  expect start_mistake("A,641.5,699,Lee,Jam") == `2: no book at 641.5 has the author "Lee"`
+  expect start_mistake("A,641.5,699,Al Kay,Tea") == `2: no book at 641.5 has the author "Al Kay"`
+  expect start_mistake("A,641.5,699,,?") == "2: no book at 641.5 has a blank author"
+}
+
+test "an unknown author is reported ahead of later rows, and of an overlap that it causes" {
+  later = each("B,1,2,Nobody,Jam", "B,1,,,", "B,641.5,641.5,Ann Lee,Jam")
+  expect start_mistake("A,641.5,699,Lee,Pies\n{later}").starts_with("2: no book at 641.5 ")
 }
 
 fn line_not_utf8(bytes: [u8]) -> Size? {
@@ -240,7 +263,7 @@ fn good_cells(is_holdings: Bool, count: Size, turn: u8) -> List<List<Text>> {
 fn line_refused(is_holdings: Bool, rows: [List<Text>]) -> Size? {
   text = rows.map(row => row.join(",")).join(each("\n", "\r\n"))
   {
-    if is_holdings { _ = read_holdings(text) } else { _ = read_shelves(text) }
+    if is_holdings { _ = read_holdings(text) } else { _ = read_shelves(text, []) }
   } catch mistake {
     return mistake.line
   }

@@ -27,6 +27,9 @@ pub fn Rank.of(author: Str, title: Str) -> Rank {
   Rank { head, key }
 }
 
+// The same for all of an author's books, however the name is written.
+pub fn Rank.author(self) -> Str { @key.cut('\x00').0 }
+
 // Where a book stands, or a shelf starts.
 pub data Position { call: read CallNumber, rank: read Rank }
 

@@ -35,10 +35,34 @@ pub fn library_of(labels: [Str], ranges: [Str]) -> Library {
 }
 
 pub fn library_in(holdings: Str, shelves: Str) -> Library {
-  Library.new(csv_files.read_holdings(holdings), csv_files.read_shelves(shelves))
+  books = csv_files.read_holdings(holdings)
+  Library.new(books, csv_files.read_shelves(shelves, books))
 }
 
 const sample_holdings: Str = embed "../sample/holdings.csv"
 const sample_shelves: Str = embed "../sample/shelves.csv"
 
 pub fn sample_library() -> Library { library_in(sample_holdings, sample_shelves) }
+
+// Patterson fills three shelves.
+pub const patterson_holdings = """
+  call number,title,author,status
+  FIC PAT,Zoo,"Patterson, James",in
+  FIC PAT,The Jester,James Patterson,in
+  FIC PAT,10th Anniversary,James Patterson,in
+  FIC PAT,Sail,James Patterson,in
+  FIC PAT,Cross,James Patterson,in
+  FIC PAT,2nd Chance,James Patterson,in
+  FIC PAT,Run,Ann Patchett,in
+  FIC NES,Snowman,Jo Nesbo,in
+  FIC PRA,Mort,Terry Pratchett,in
+  J FIC PAT,Middle School,James Patterson,in
+  """
+
+pub const patterson_shelves = """
+  shelf,first,last,first author,first title
+  F3,FIC PAT,FIC Z,James Patterson,The Quickie
+  F2,FIC PAT,FIC PAT,"Patterson, James",Cross
+  F1,FIC N,FIC PAT,,
+  K,J FIC A,J FIC Z,,
+  """

@@ -33,10 +33,9 @@ fn load<T: Owned>(file: cli.File, parse: fn(Str) -> T fails csv_files.Mistake) -
 }
 
 fn load_library(options: Options) -> Library {
-  Library.new(
-    load(options.holdings, csv_files.read_holdings),
-    load(options.shelves, csv_files.read_shelves),
-  )
+  books = load(options.holdings, csv_files.read_holdings)
+  shelves = load(options.shelves, text => csv_files.read_shelves(text, books))
+  Library.new(books, shelves)
 }
 
 // Takes over the terminal, runs the view until it ends, and then puts the terminal back.

@@ -2,6 +2,7 @@
 import sockets { FakeSignals }
 import system { FakeDisk, FakeEnv, FakeLog, FakeStdin, FakeStdout }
 import unix { FakeTerminal }
+import ./helpers
 
 fn disk_with_library() -> FakeDisk {
   var disk = FakeDisk.new()
@@ -49,6 +50,19 @@ test "a mistake in a file is reported with the file's name and the line" {
   Fs.write_file("shelves.csv", "shelf,first,last\nA1,599,500\n")
   expect main() == 1
   expect Log.lines == ["where-is-that-book: shelves.csv, line 2: shelf A1 ends before it starts"]
+}
+
+test "a shelf that can't start where it says is reported with its line" {
+  run_as_written()
+  (written, changed, message) = each(
+    (`"Patterson, James"`, "Patterson", `no book at FIC PAT has the author "Patterson"`),
+    (`"Patterson, James"`, "", "no book at FIC PAT has a blank author"),
+    ("The Quickie", "The Cross", "shelf F2 overlaps shelf F3, on line 2: they start alike"),
+  )
+  Fs.write_file("books.csv", helpers.patterson_holdings)
+  Fs.write_file("shelves.csv", helpers.patterson_shelves.replace(written, changed))
+  expect main() == 1
+  expect Log.lines == ["where-is-that-book: shelves.csv, line 3: {message}"]
 }
 
 test "a letter in Latin-1 is reported with its line, in either file" {

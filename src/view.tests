@@ -1,6 +1,6 @@
 // A Session runs the view with no terminal.
 import ./csv_files
-import ./helpers { library_in, library_of, sample_library }
+import ./helpers { library_in, library_of, patterson_holdings, patterson_shelves, sample_library }
 import ./library { Book }
 import ./model { Holdings, Sides }
 
@@ -216,29 +216,6 @@ test "a slip can lead to the part of a shelf that follows an inner one" {
   expect rows.has("█│ NES ││ PIC ││ PRA │╎ PAT ╎█")
 }
 
-// Patterson fills three shelves.
-const patterson_holdings = """
-  call number,title,author,status
-  FIC PAT,Zoo,"Patterson, James",in
-  FIC PAT,The Jester,James Patterson,in
-  FIC PAT,10th Anniversary,James Patterson,in
-  FIC PAT,Sail,James Patterson,in
-  FIC PAT,Cross,James Patterson,in
-  FIC PAT,2nd Chance,James Patterson,in
-  FIC PAT,Run,Ann Patchett,in
-  FIC NES,Snowman,Jo Nesbo,in
-  FIC PRA,Mort,Terry Pratchett,in
-  J FIC PAT,Middle School,James Patterson,in
-  """
-
-const patterson_shelves = """
-  shelf,first,last,first author,first title
-  F3,FIC PAT,FIC Z,James Patterson,The Quickie
-  F2,FIC PAT,FIC PAT,"Patterson, James",Cross
-  F1,FIC N,FIC PAT,,
-  K,J FIC A,J FIC Z,,
-  """
-
 fn patterson() -> Library { library_in(patterson_holdings, patterson_shelves) }
 
 // The title on each spine from left to right, with _ for the sought book's.
@@ -386,7 +363,7 @@ test "a decimal comma may follow a slash or an apostrophe" {
 // One book, whose slips lead to three other shelves. Each shelf's name is `start` and a digit.
 fn library_with_names(start: Str) -> Library {
   rows = "{start}1,400,499\n{start}2,500,599\n{start}3,600,629\n{start}4,630,699"
-  Library.new(library_of(["641"], []).books, csv_files.read_shelves("shelf,first,last\n{rows}"))
+  Library.new(library_of(["641"], []).books, csv_files.read_shelves("shelf,first,last\n{rows}", []))
 }
 
 test "shelves with long names can be told apart in the list to check" {
