@@ -189,6 +189,7 @@ pub fn places(copies: [Copy], sought: Copy) -> List<Place> {
       if seen.has(shelf) { continue }
       seen.push(shelf)
       near = sides(copies, sought, shelf, one => {
+        if kind is :only_the_label { return one.label.key() <= sought.label.key() }
         one.order() < stand_in.order()
           or (one.order() == stand_in.order() and kind is not :missed_point_early)
       })
@@ -207,6 +208,10 @@ fn after_slip(kind: Kind, sought: Copy, copies: [Copy]) -> List<Copy> {
   own = sought.label
   digits = own.digits
   match kind {
+    :only_the_label => return copies
+      .filter(one => one.label.key() == own.key())
+      .sorted_by(one => one.shelf() else 0)
+      .map(one => Copy { ..one, label: own })
     :overlooked_prefix => for at in 0..own.prefixes.size {
       found.push(Label { ..own, prefixes: own.prefixes[..at] + own.prefixes[at + 1..] })
     }

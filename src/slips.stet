@@ -7,6 +7,7 @@ import ./shelves { Shelves }
 
 // From the likeliest to the least likely. `outcome` goes before the slip's `filed_as`.
 pub table Kind       | title: Str             | outcome: Str {
+  only_the_label     | "Read only the label"  | "anywhere among"
   overlooked_prefix  | "Overlooked prefix"    | "read as"
   missed_point_late  | "Missed decimal point" | "as a whole number, it follows"
   missed_point_early | "Missed decimal point" | "as a whole number, it precedes"
@@ -41,7 +42,7 @@ pub spec fn are_likeliest_first(slips: [Slip]) -> Bool {
   }
 }
 
-// A book that's named as a neighbor is one that's in.
+// The book at which a missed decimal point stops is one that's in.
 pub spec fn has_no_absent_neighbor(slip: Slip, books: [Book]) -> Bool {
   slip.kind is not :missed_point_late | :missed_point_early
     or (slip.neighbor is some(id)
@@ -57,14 +58,16 @@ pub fn for_book(library: Library, id: BookId) -> List<Slip> {
   spec is_numbered = own.parts[prefixes].is_number()
   claim are_likeliest_first(result)
 
-  // Each slip is the book's own call number with one word misread in the way that it names, or else
-  // a missed decimal point. None of either sort is left out.
+  // Each slip is the book's own call number with one word misread in the way that it names, or a
+  // missed decimal point, or another shelf's part of the call number. None is left out.
   claim every slip: Slip {
     result.has(slip)
       == ((any misreading: Misreading {
         is_one_slip(misreading, own_words, prefixes, is_numbered)
           and apply(misreading, own_words) == slip
-      }) or (is_numbered and is_missed_point(slip, library.books, own, prefixes)))
+      })
+        or (is_numbered and is_missed_point(slip, library.books, own, prefixes))
+        or is_other_part(slip, library, id))
   }
 
   claim every slip in result { has_no_absent_neighbor(slip, library.books) }
@@ -75,7 +78,40 @@ pub fn for_book(library: Library, id: BookId) -> List<Slip> {
   has_number = call.parts[start].is_number()
   var slips = all_misreadings(words, start, has_number).filter_map(found => apply(found, words))
   if has_number { slips += missed_points(library.books, call, start) }
-  slips.sorted_by(slip => Int(slip.kind))
+  other_parts(library, id) + slips.sorted_by(slip => Int(slip.kind))
+}
+
+// A shelver who reads only the label may use any shelf that has a part of its call number. The
+// slip's neighbor is the last book of that part, whether or not it's in.
+spec fn is_other_part(slip: Slip, library: Library, id: BookId) -> Bool {
+  own = library.books.get(id) else return false
+  last = slip.neighbor else return false
+  slip.kind is :only_the_label
+    and slip.filed_as == own.call
+    and last < library.books.size
+    and library.books[last].call.parts == own.call.parts
+    and library.homes[last] != library.homes[id]
+    and (last + 1 == library.books.size
+      or library.books[last + 1].call.parts != own.call.parts
+      or library.homes[last + 1] != library.homes[last])
+}
+
+fn other_parts(library: Library, id: BookId) -> List<Slip> {
+  claim every slip: Slip { result.has(slip) == is_other_part(slip, library, id) }
+
+  call = library.books[id].call
+  start = library.books.partition_point(book => book.call.is_before(call))
+  end = library.books.partition_point(book => not call.is_before(book.call))
+  var slips = List<Slip>()
+  for other in start..end {
+    home = library.homes[other]
+    ends_part = other + 1 == end or library.homes[other + 1] != home
+    if ends_part and home != library.homes[id] {
+      slips.push(Slip { kind: :only_the_label, filed_as: call, neighbor: other })
+    }
+  }
+
+  slips
 }
 
 // The words are `start` prefixes, then perhaps a number, and then the author.
@@ -92,7 +128,7 @@ spec fn is_one_slip(misreading: Misreading, words: [Text], start: Int, has_numbe
     :skipped_digit => is_number and misreadings.is_digit_skip(right, wrong)
     :look_alike_digit => is_number and misreadings.is_look_alike(right, wrong)
     :swapped_letters => is_author and misreadings.is_letter_swap(right, wrong)
-    :missed_point_late | :missed_point_early => false
+    :only_the_label | :missed_point_late | :missed_point_early => false
   }
 }
 

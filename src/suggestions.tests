@@ -77,7 +77,7 @@ fn ModelBook.shelves_after(self, kind: Kind) -> List<Int> {
         }
       }
     }
-    :missed_point_late | :missed_point_early | :swapped_letters => {}
+    :only_the_label | :missed_point_late | :missed_point_early | :swapped_letters => {}
   }
 
   changed.map(digits => ModelBook { ..self, digits }.shelf())
@@ -164,4 +164,21 @@ test "a comma for a decimal point changes no book's place or shelves to check" (
   ranges = library.shelves.all.map(shelf => shelf.name.replace(".", point))
   rewritten = Library.new(books, helpers.shelves_of(ranges.map(range => range[..])))
   expect all_places(rewritten) == all_places(library)
+}
+
+test "a book that's put beside any with its call number is at home, or on a shelf to check" (
+  holdings: Holdings,
+) {
+  library = model.real_library(holdings)
+  for id, book in library.books {
+    checked = for_book(library, id).map(found => found.shelf)
+    for other, beside in library.books {
+      shelf = library.homes[other] else continue
+      if beside.call == book.call { expect library.homes[id] == shelf or checked.has(shelf) }
+    }
+  }
+}
+
+test "a shelf that has no book with the call number isn't listed for reading only the label" {
+  expect suggested(["555"], ["555-555", "555-555;Lee"]).is_empty()
 }

@@ -260,6 +260,26 @@ test "a book is drawn among its own shelf's part of the call number" {
   expect spines_after(patterson(), "/jester\r") == ["Cross", "_"]
 }
 
+test "reading only the label leads to the call number's other shelves, in order" {
+  rows = rows_after(patterson(), "/jester\r\r")
+  expect rows[4..6] == [
+    "F1 Read only the label anywhere among FIC PAT",
+    "F3 Read only the label anywhere among FIC PAT",
+  ]
+  expect rows[7] == "1 of 2. Shelf F1: FIC N to FIC PAT"
+  expect spines_after(patterson(), "/jester\r\r").ends_with(["2nd Chance", "10th Anniversary", "_"])
+  expect spines_after(patterson(), "/jester\r\r{down}") == ["Sail", "Zoo", "_", "Mort"]
+}
+
+test "a shelf is still listed when its part of the call number is all on loan" {
+  holdings = patterson_holdings
+    .replace(`James",in`, `James",on loan`)
+    .replace("Sail,James Patterson,in", "Sail,James Patterson,on loan")
+  library = library_in(holdings, patterson_shelves)
+  expect rows_after(library, "/jester\r\r")[..8] == rows_after(patterson(), "/jester\r\r")[..8]
+  expect spines_after(library, "/jester\r\r{down}") == ["_", "Mort"]
+}
+
 test "a misread call number goes by the book's own author and title" {
   expect rows_after(patterson(), "/middle\r\r")[4..7].filter(row => not row.contains("─")) == [
     "F2 Overlooked prefix read as FIC PAT",
