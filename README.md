@@ -8,6 +8,7 @@ the other shelves where one slip by a shelver would have put it.
     tmp/main sample/holdings.csv sample/shelves.csv
 
 Type `/hazan` and Enter to see where that book belongs, and Enter again for the shelves to check.
+Try `/jester` for a call number that fills several shelves.
 
 | Key | What it does |
 |-|-|
@@ -27,16 +28,46 @@ Both are CSV in UTF-8, with a header. Columns may be in any order, and others ar
 - **Shelves** has `shelf`, `first` and `last`. A range takes in all that begins with its last call
   number, so `500` to `599` has 599.75, and `FIC A` to `FIC D` has FIC DICKENS. Of the ranges that
   cover a call number, the one that starts last gets it. So `FIC PAT` to `FIC PAT` takes Patterson
-  out of `FIC N` to `FIC P`, which keeps FIC PIC.
+  out of `FIC N` to `FIC P`, which keeps FIC PIC. It may also have `first author` and `first title`,
+  either or both, which are explained below.
 
 In both files, a comma is read just as a point would be, so `641,5945` is 641.5945, `641/,5` and
 `641',5` are 641.5, and `v.1,2` stands between `v.1` and `v.3`. A space still ends the number, as in
 `914, 2024`. Labels are shown as you wrote them. If commas also separate the cells, a cell that has
 one needs quotes.
 
+## One call number over several shelves
+Books with the same call number stand by author, then title, then their order in the file.
+
+- Names and titles are compared word by word, ignoring case, accents and apostrophes. Other
+  punctuation parts words. What ends first stands first, so a blank author leads.
+- Digits that start a word are a whole number, ahead of letters: 2nd Chance, 10th Anniversary, Cross.
+- A title's opening A, An or The is skipped, unless it's the only word.
+- In an author with no comma, what follows the last space goes first, so `James Patterson` is
+  `Patterson, James`. **Other surnames need the comma:** write `Le Guin, Ursula K.`, or she's filed
+  under Guin.
+
+`first author` and `first title` say where a shelf starts within its first call number, so several
+shelves can share one if their starts differ. The sample has these:
+
+| shelf | first | last | first author | first title |
+|-|-|-|-|-|
+| Fiction 2 | FIC H | FIC PAT | | |
+| Patterson | FIC PAT | FIC PAT | Patterson, James | Cross |
+| Fiction 3 | FIC PAT | FIC Z | Patterson, James | The Quickie |
+
+Of the shelves that cover a book's call number, it belongs on the last to start at or before it. If
+all start after it, it belongs on the first. A blank title is the start of that author, and two
+blanks are the start of the call number.
+
+You needn't own the first title. But if you give one, some book with that call number must have that
+author, whatever its status. A bare `Patterson` with `Cross` is a mistake, since that would start
+the shelf ahead of all of James Patterson.
+
 ## The slips, likeliest first
 | Slip | Example |
 |-|-|
+| Read only the label | FIC PAT is put on another shelf where a FIC PAT belongs |
 | Overlooked prefix | J 641.5 is read as 641.5 |
 | Missed decimal point | 641.5945 is put after 641.86, as if 5945 were more than 86 |
 | Swapped digits | 641.5 is read as 614.5 |
@@ -44,6 +75,8 @@ one needs quotes.
 | Skipped digit, of several after the point | 641.594 is read as 641.94 |
 | Swapped letters, among the author's first three | FIC DAH is read as FIC ADH |
 | Look-alike digit: 0 and 8, 1 and 7, 3 and 8, 5 and 6, 6 and 8 | 641 is read as 541 |
+
+A book whose call number is misread keeps its own author and title, and those choose its shelf.
 
 ## Limits
 - **A space always ends a number.** `641.594 5` is two numbers, so it stands before 641.5941. Write
@@ -106,5 +139,5 @@ They cover the calls that return, so they don't rule out a crash.
 
 src/model.tests is a plain library that has its own order, ranges and slips. Generated libraries are
 compared with it, down to the spines that are read back from each screen. test/run.stet runs the
-built program with 300,000 books. Nothing checks that the order of the slips is true of real
+built program with 400,000 books. Nothing checks that the order of the slips is true of real
 shelvers.

@@ -76,6 +76,13 @@ FIC LE GUIN,The Dispossessed,Ursula K. Le Guin,in
 FIC MOR,Beloved,Toni Morrison,in
 FIC ORW,Animal Farm,George Orwell,in
 FIC PAT,Bel Canto,Ann Patchett,in
+FIC PAT,2nd Chance,James Patterson,in
+FIC PAT,10th Anniversary,James Patterson,in
+FIC PAT,Cross,James Patterson,in
+FIC PAT,The Jester,James Patterson,in
+FIC PAT,Kiss the Girls,James Patterson,in
+FIC PAT,Sail,James Patterson,on loan
+FIC PAT,Zoo,"Patterson, James",in
 FIC SHE,Frankenstein,Mary Shelley,in
 FIC TOL,The Hobbit,J. R. R. Tolkien,in
 FIC WOO,To the Lighthouse,Virginia Woolf,in

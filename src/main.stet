@@ -15,7 +15,7 @@ import ./view
 // Browses a library's shelves, and lists where a missing book was most likely put by mistake.
 data Options {
   holdings: cli.File,  // a CSV file with the columns call number, title, author and status
-  shelves: cli.File,   // a CSV file with the columns shelf, first and last
+  shelves: cli.File,   // a CSV file with shelf, first, last and perhaps first author, first title
 }
 
 Options is cli.Cli { holdings as "HOLDINGS", shelves as "SHELVES" }

@@ -271,6 +271,14 @@ test "reading only the label leads to the call number's other shelves, in order"
   expect spines_after(patterson(), "/jester\r\r{down}") == ["Sail", "Zoo", "_", "Mort"]
 }
 
+test "the sample has a call number on three shelves" {
+  expect rows_after(sample_library(), "/jester\r\r")[4..6] == [
+    "Fiction 2 Read only the label anywhere among FIC PAT",
+    "Fiction 3 Read only the label anywhere among FIC PAT",
+  ]
+  expect spines_after(sample_library(), "/jester\r") == ["Cross", "_", "Kiss the Girls"]
+}
+
 test "a shelf is still listed when its part of the call number is all on loan" {
   holdings = patterson_holdings
     .replace(`James",in`, `James",on loan`)

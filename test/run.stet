@@ -17,23 +17,33 @@ fn wait_for(terminal: net.Conn, edit screen: tui.Pane, text: Str) {
 }
 
 // What to type, and what the screen should then show.
-const steps: [(Str, Str); 5] = [
+const steps: [(Str, Str); 9] = [
   ("\x1b[C", "Shelf S1: 001 to 001"),
-  ("/", "300,000 books found"),
+  ("/", "400,000 books found"),
   ("volume 123641", "1 book found"),
   ("\r", "Shelf S641: 641 to 641"),
   ("\r", "read as 614.123 ABC"),
+  ("\x1b", "should be here"),
+  ("\x1b", "1 book found"),
+  ("\x15novel 54321\r", "Shelf F543: FIC WRI (Writer, A.; Novel 54300) to FIC WRI"),
+  ("\r", "1 of 999. Shelf F0: FIC WRI (Writer, A.; Novel 0) to FIC WRI"),
 ]
 
-// It's larger than a branch library, and isn't in order.
+// It's larger than a branch library, and isn't in order. One call number fills 1,000 shelves.
 fn write_library() {
-  var books = "call number,title,author,status\n", shelves = "shelf,first,last\n"
+  var books = "call number,title,author,status\n"
+  var shelves = "shelf,first,last,first author,first title\n"
   for n in 0..300_000 {
     status = if n % 7 == 3 { "on loan" } else { "in" }
     books.add("{(n % 1000).zero_pad(3)}.{n / 1000} ABC,Volume {n},A. Writer,{status}\n")
   }
 
-  for n in 0..1000 { shelves.add("S{n},{n.zero_pad(3)},{n.zero_pad(3)}\n") }
+  for n in 0..1000 { shelves.add("S{n},{n.zero_pad(3)},{n.zero_pad(3)},,\n") }
+  for n in reverse 0..100_000 { books.add("FIC WRI,Novel {n},A. Writer,in\n") }
+  for n in 0..1000 {
+    shelves.add("F{n},FIC WRI,FIC WRI,\"Writer, A.\",Novel {n * 100}\n")
+  }
+
   io.save("books.csv", books)
   io.save("shelves.csv", shelves)
 }
