@@ -92,34 +92,38 @@ A book whose call number is misread keeps its own author and title, and those ch
   rest of the series too, or leave off the `c.2`.
 
 ## What's proved
-The proofs start from call numbers that have been read, and end just before the screen is painted.
-They cover the calls that return, so they don't rule out a crash.
+The proofs start from call numbers, authors and titles that have been read, and end just before the
+screen is painted. They cover the calls that return, so they don't rule out a crash.
 
 **Order and shelves**
 - Of two call numbers that agree up to a decimal point, the one with the smaller fraction stands
-  first, however long it is. The books are kept in call number order. Sorting them loses none, and
-  copies keep their order.
-- Sorting the shelves loses none. No two have the same name, and none starts before the last call
-  number of the one ahead of it.
-- Of the ranges that cover a call number, the one that starts last gets it. It has no shelf only if
-  no range covers it. Whatever stands between two books of one shelf belongs on that shelf too, or
-  on one that starts later.
+  first, however long it is. The books are kept in order of call number, and then of author and
+  title. Sorting them loses none, and identical copies keep their order.
+- Sorting the shelves loses none. They're in the order of their starts. No two have the same name or
+  start, and none starts before the last call number of the one ahead of it.
+- Of the shelves that cover a book's call number, it belongs on the last to start at or before it,
+  or else on the first. It has no shelf only if no range covers its call number. Identical copies
+  are never parted. Whatever stands between two books of one shelf belongs on that shelf too, or on
+  one that starts later.
 - After any keys, the list for browsing has every book that's in, once, in order, and no other.
 
 **Landmarks**
 - The landmarks chosen for a place are just the other books that are in and belong on that shelf, or
   on any if the place is in a gap. They're in order, with none skipped, and none is on loan.
 - A book's own place is on its own shelf, with each neighbor on its proper side.
-- On a suggested shelf, "look here" is after all that sorts up to the misread call number, and
-  before the rest. After a missed decimal point, it's just before or just after the named neighbor
-  and its copies. That neighbor is a book that's in.
+- On a suggested shelf, "look here" is after all that sorts up to the misread call number with the
+  book's own author and title, and before the rest. After a missed decimal point, it's just before
+  or just after the book at which that stops, which is one that's in. For reading only the label,
+  it's just after that shelf's part of the call number.
 - Given a place's landmarks, the spines are laid out side by side, with the sought book in the
   middle of the nearest ones and none skipped. A side stops early only if the next doesn't fit.
 
 **Slips**
-- A book's slips are all those in the table above, and no others. Apart from a missed decimal point,
-  each is the book's own label with one word dropped or misread in the way that it names. One
-  whose label can't be read, because its number is too large, is left out.
+- A book's slips are all those in the table above, and no others. Apart from reading only the label
+  and a missed decimal point, each is the book's own label with one word dropped or misread in the
+  way that it names. One whose label can't be read, because its number is too large, is left out.
+- Every other shelf where a book with the same call number belongs, whatever its status, is listed
+  for reading only the label. No other shelf is, and they're in shelf order.
 - A missed decimal point stops at the first book that's in and seems smaller, coming from the right,
   or larger, coming from the left. It's a slip only if that book is on the wrong side.
 - The shelves to check are just those that the open book's slips lead to, apart from its own. Each
@@ -132,8 +136,12 @@ They cover the calls that return, so they don't rule out a crash.
   That includes reading a comma as a decimal point.
 - The order of authors' marks, such as S54m, and of a number that touches a second prefix, as in
   REF q641.5. The proof about fractions doesn't cover those.
+- Which of two authors or titles comes first, and which count as the same.
+- That a shelf's first title is refused unless a book has its author.
 - What the end of a range takes in, and that valid ranges are accepted.
 - For a missed decimal point, which books are compared, and which of two seems smaller.
+- That a slip's shelf is the one for the book where it stops, or for the misread call number with
+  the book's own author and title.
 - Searching, moving about, and the screens: that each shows the right list or place, how much of
   a shelf's name is listed, how wide a spine is, and painting it.
 

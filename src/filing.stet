@@ -37,6 +37,13 @@ pub fn Position.is_before(self, other: Position) -> Bool {
   if @call.parts == other.call.parts { @rank < other.rank } else { @call.is_before(other.call) }
 }
 
+// This order never goes in a circle either, and it agrees with that of the call numbers.
+pub proof fn order_is_consistent(a: Position, b: Position, c: Position) {
+  claim not (a.is_before(b) and b.is_before(a))
+  claim if a.is_before(c) { a.is_before(b) or b.is_before(c) }
+  claim if a.call.is_before(b.call) { a.is_before(b) }
+}
+
 // Drops case, accents and apostrophes, so that O’Toole is "otoole".
 pub fn folded(text: Str) -> Text {
   plain = text_search.fold(text)  // This makes every kind of apostrophe a plain one.

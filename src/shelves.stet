@@ -140,7 +140,23 @@ pub fn Shelves.find(self, position: Position) -> Size? {
     every earlier in 0..at { not @all[earlier].covers(call) }
   }
 
+  prove every i in 0..@all.size {
+    every j in i + 1..@all.size {
+      if @all[i].starts_after(position) { @all[j].starts_after(position) }
+    }
+  } by {
+    filing.order_is_consistent(position, @all[j].position(), @all[i].position())
+  }
+
   started = @all.partition_point(shelf => not shelf.starts_after(position))
+  prove every i in 0..started { not call.is_before(@all[i].first) }
+  prove every i in started..@all.size { @all[i].starts_after(position) }
+  prove every i in started..@all.size {
+    if @all[i].covers(call) { @all[started].covers(call) }
+  } by {
+    starts_within(@all[started], @all[i], position)
+  }
+
   if @last_to_reach(position.call, started) is some(at) { return at }
   if started < @all.size and @all[started].covers(position.call) { started } else { none }
 }
@@ -165,6 +181,12 @@ fn Shelves.last_to_reach(self, call: CallNumber, started: Size) -> Size? {
   }
 
   if count > 0 { count - 1 } else { none }
+}
+
+// The shelves that cover a call number but start after one of its books all start within it.
+proof fn starts_within(shelf: Shelf, later: Shelf, position: Position) {
+  require shelf.covers(shelf.first), shelf.starts_after(position), not later.is_before(shelf)
+  claim if later.covers(position.call) { shelf.covers(position.call) }
 }
 
 proof fn reaches_no_further(shelf: Shelf, other: Shelf, call: CallNumber) {
@@ -201,6 +223,21 @@ pub proof fn only_later_shelves_make_holes(
   claim shelves.find(b) is some(between) and between >= at
 
   reaches_all_before(shelves.all[at], b.call, c.call)
+  filing.order_is_consistent(b, a, b)
+  call_number.order_is_consistent(b.call, a.call, shelves.all[at].first)
+  prove shelves.all[at].covers(b.call)
+  if shelves.all[at].starts_after(b) {
+    prove a.call.parts == b.call.parts
+    parts_are_in_shelf_order(shelves, a, b)
+  }
+}
+
+// One call number's books take its shelves in order, and identical copies are never parted.
+pub proof fn parts_are_in_shelf_order(shelves: Shelves, a: Position, b: Position) {
+  require a.call.parts == b.call.parts, not b.is_before(a)
+  claim (shelves.find(a) is none) == (shelves.find(b) is none)
+  claim if shelves.find(a) is some(earlier) and shelves.find(b) is some(later) { earlier <= later }
+  claim if a.rank == b.rank { shelves.find(a) == shelves.find(b) }
 }
 
 // Whether some shelf's range starts or ends in a collection with this prefix, such as J or FIC.

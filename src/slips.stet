@@ -71,6 +71,8 @@ pub fn for_book(library: Library, id: BookId) -> List<Slip> {
   }
 
   claim every slip in result { has_no_absent_neighbor(slip, library.books) }
+  claim lead_to_every_part(result, library, id)
+  claim parts_are_in_order(result, library)
 
   call = library.books[id].call
   words = call.words()
@@ -96,14 +98,83 @@ spec fn is_other_part(slip: Slip, library: Library, id: BookId) -> Bool {
       or library.homes[last + 1] != library.homes[last])
 }
 
+// Each other shelf where a book with the same call number belongs has a slip that leads there.
+pub spec fn lead_to_every_part(slips: [Slip], library: Library, id: BookId) -> Bool {
+  id < library.books.size and every other, book in library.books {
+    if book.call.parts == library.books[id].call.parts
+        and library.homes[other] != library.homes[id] {
+      has_part(slips, library, library.homes[other])
+    }
+  }
+}
+
+spec fn has_part(slips: [Slip], library: Library, shelf: Size?) -> Bool {
+  any slip in slips {
+    slip.kind is :only_the_label
+      and slip.neighbor is some(last)
+      and last < library.books.size
+      and library.homes[last] == shelf
+  }
+}
+
+// The slips for reading only the label come in shelf order.
+pub spec fn parts_are_in_order(slips: [Slip], library: Library) -> Bool {
+  every i in 0..slips.size {
+    if slips[i].kind is :only_the_label {
+      slips[i].neighbor is not none and every j in 0..i {
+        part_shelf(slips[j], library) <= part_shelf(slips[i], library)
+      }
+    }
+  }
+}
+
+pub spec fn part_shelf(slip: Slip, library: Library) -> Int {
+  last = slip.neighbor else return -1
+  home = library.homes.get(last) else return -1
+  home else -1
+}
+
 fn other_parts(library: Library, id: BookId) -> List<Slip> {
   claim every slip: Slip { result.has(slip) == is_other_part(slip, library, id) }
+  claim lead_to_every_part(result, library, id)
+  claim parts_are_in_order(result, library)
 
   call = library.books[id].call
   start = library.books.partition_point(book => book.call.is_before(call))
   end = library.books.partition_point(book => not call.is_before(book.call))
+  prove every i in start..end { library.books[i].call.parts == call.parts }
+  prove every i in start..end {
+    every j in start..i { (library.homes[j] else -1) <= (library.homes[i] else -1) }
+  } by {
+    prove not library.books[i].is_before(library.books[j])
+    prove library.homes[i] == library.shelves.find(library.books[i].position())
+    prove library.homes[j] == library.shelves.find(library.books[j].position())
+    shelves.parts_are_in_shelf_order(
+      library.shelves,
+      library.books[j].position(),
+      library.books[i].position(),
+    )
+  }
+
   var slips = List<Slip>()
   for other in start..end {
+    invariant every slip: Slip {
+      slips.has(slip)
+        == (is_other_part(slip, library, id) and slip.neighbor is some(last) and last < other)
+    }
+
+    invariant every i in 0..slips.size {
+      slips[i].neighbor is some(last)
+        and start <= last < other
+        and every j in 0..i { slips[j].neighbor is some(earlier) and earlier < last }
+    }
+
+    invariant every earlier in start..other {
+      library.homes[earlier] == library.homes[id]
+        or has_part(slips, library, library.homes[earlier])
+        or (other < end and library.homes[earlier] == library.homes[other])
+    }
+
     home = library.homes[other]
     ends_part = other + 1 == end or library.homes[other + 1] != home
     if ends_part and home != library.homes[id] {

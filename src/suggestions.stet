@@ -29,11 +29,26 @@ pub fn for_book(library: Library, id: BookId) -> List<Suggestion> {
     }
   }
 
+  // Wherever the book was put among those with its call number, that shelf is its own or is listed.
+  claim every other, book in library.books {
+    if book.call.parts == library.books[id].call.parts and library.homes[other] is some(shelf) {
+      shelf == home
+        or result.any(found => found.shelf == shelf and found.slip.kind is :only_the_label)
+    }
+  }
+
   claim every found in result { slips.has_no_absent_neighbor(found.slip, library.books) }
 
   // The likeliest shelves come first.
   claim every i in 0..result.size {
     every j in 0..i { Int(result[j].slip.kind) <= Int(result[i].slip.kind) }
+  }
+
+  // Those for reading only the label are in shelf order.
+  claim every i in 0..result.size {
+    every j in 0..i {
+      if result[i].slip.kind is :only_the_label { result[j].shelf < result[i].shelf }
+    }
   }
 
   one_per_shelf(slips.for_book(library, id), library, id)
@@ -43,6 +58,7 @@ pub fn for_book(library: Library, id: BookId) -> List<Suggestion> {
 fn one_per_shelf(candidates: [Slip], library: Library, id: BookId) -> List<Suggestion> {
   spec home = library.homes[id]
   proved require slips.are_likeliest_first(candidates)
+  proved require slips.parts_are_in_order(candidates, library)
   claim every found in result { found.shelf != home }
   claim every i in 0..result.size {
     every j in 0..i {
@@ -62,8 +78,28 @@ fn one_per_shelf(candidates: [Slip], library: Library, id: BookId) -> List<Sugge
     }
   }
 
+  claim every i in 0..result.size {
+    every j in 0..i {
+      if result[i].slip.kind is :only_the_label { result[j].shelf < result[i].shelf }
+    }
+  }
+
   var kept = List<Suggestion>()
-  for slip in candidates {
+  for at, slip in candidates {
+    invariant every found in kept {
+      every later in at..candidates.size {
+        if candidates[later].kind is :only_the_label {
+          found.shelf <= slips.part_shelf(candidates[later], library)
+        }
+      }
+    }
+
+    invariant every i in 0..kept.size {
+      every j in 0..i {
+        if kept[i].slip.kind is :only_the_label { kept[j].shelf < kept[i].shelf }
+      }
+    }
+
     shelf = slip.shelf(library, id) else continue
     if shelf != library.homes[id] and not kept.any(found => found.shelf == shelf) {
       kept.push(Suggestion { shelf, slip })
