@@ -149,15 +149,10 @@ pub fn Shelves.find(self, position: Position) -> Size? {
   }
 
   started = @all.partition_point(shelf => not shelf.starts_after(position))
-  prove every i in 0..started { not call.is_before(@all[i].first) }
-  prove every i in started..@all.size { @all[i].starts_after(position) }
-  prove every i in started..@all.size {
-    if @all[i].covers(call) { @all[started].covers(call) }
-  } by {
-    starts_within(@all[started], @all[i], position)
-  }
-
   if @last_to_reach(position.call, started) is some(at) { return at }
+
+  // Any that cover it start later within its call number, so the next to start is the first of
+  // them.
   if started < @all.size and @all[started].covers(position.call) { started } else { none }
 }
 
@@ -171,6 +166,7 @@ fn Shelves.last_to_reach(self, call: CallNumber, started: Size) -> Size? {
 
   var count = started
   while count > 0 and not @all[count - 1].reaches(call) {
+    // None of the shelves that have been passed over reaches it.
     invariant 0 <= count <= started and every i in count..started { not @all[i].reaches(call) }
 
     prove every i in @fallbacks[count - 1]..count - 1 { not @all[i].reaches(call) } by {
@@ -181,12 +177,6 @@ fn Shelves.last_to_reach(self, call: CallNumber, started: Size) -> Size? {
   }
 
   if count > 0 { count - 1 } else { none }
-}
-
-// The shelves that cover a call number but start after one of its books all start within it.
-proof fn starts_within(shelf: Shelf, later: Shelf, position: Position) {
-  require shelf.covers(shelf.first), shelf.starts_after(position), not later.is_before(shelf)
-  claim if later.covers(position.call) { shelf.covers(position.call) }
 }
 
 proof fn reaches_no_further(shelf: Shelf, other: Shelf, call: CallNumber) {

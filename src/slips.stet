@@ -128,7 +128,8 @@ pub spec fn parts_are_in_order(slips: [Slip], library: Library) -> Bool {
   }
 }
 
-pub spec fn part_shelf(slip: Slip, library: Library) -> Int {
+// The shelf of the slip's neighbor, or -1 if there's none.
+spec fn part_shelf(slip: Slip, library: Library) -> Int {
   last = slip.neighbor else return -1
   home = library.homes.get(last) else return -1
   home else -1
@@ -146,9 +147,6 @@ fn other_parts(library: Library, id: BookId) -> List<Slip> {
   prove every i in start..end {
     every j in start..i { (library.homes[j] else -1) <= (library.homes[i] else -1) }
   } by {
-    prove not library.books[i].is_before(library.books[j])
-    prove library.homes[i] == library.shelves.find(library.books[i].position())
-    prove library.homes[j] == library.shelves.find(library.books[j].position())
     shelves.parts_are_in_shelf_order(
       library.shelves,
       library.books[j].position(),

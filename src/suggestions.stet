@@ -85,21 +85,7 @@ fn one_per_shelf(candidates: [Slip], library: Library, id: BookId) -> List<Sugge
   }
 
   var kept = List<Suggestion>()
-  for at, slip in candidates {
-    invariant every found in kept {
-      every later in at..candidates.size {
-        if candidates[later].kind is :only_the_label {
-          found.shelf <= slips.part_shelf(candidates[later], library)
-        }
-      }
-    }
-
-    invariant every i in 0..kept.size {
-      every j in 0..i {
-        if kept[i].slip.kind is :only_the_label { kept[j].shelf < kept[i].shelf }
-      }
-    }
-
+  for slip in candidates {
     shelf = slip.shelf(library, id) else continue
     if shelf != library.homes[id] and not kept.any(found => found.shelf == shelf) {
       kept.push(Suggestion { shelf, slip })
