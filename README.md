@@ -41,7 +41,7 @@ Books with the same call number stand by author, then title, then their order in
 
 - Names and titles are compared word by word, ignoring case, accents and apostrophes. Other
   punctuation parts words. What ends first stands first, so a blank author leads.
-- Digits that start a word are a whole number, ahead of letters: 2nd Chance, 10th Anniversary, Cross.
+- Digits that start a word are a whole number, ahead of letters: 2nd Chance, 10th Anniversary, Zoo.
 - A title's opening A, An or The is skipped, unless it's the only word.
 - In an author with no comma, what follows the last space goes first, so `James Patterson` is
   `Patterson, James`. **Other surnames need the comma:** write `Le Guin, Ursula K.`, or she's filed
