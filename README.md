@@ -28,8 +28,8 @@ Both are CSV in UTF-8, with a header. Columns may be in any order, and others ar
 - **Shelves** has `shelf`, `first` and `last`. A range takes in all that begins with its last call
   number, so `500` to `599` has 599.75, and `FIC A` to `FIC D` has FIC DICKENS. Of the ranges that
   cover a call number, the one that starts last gets it. So `FIC PAT` to `FIC PAT` takes Patterson
-  out of `FIC N` to `FIC P`, which keeps FIC PIC. It may also have `first author` and `first title`,
-  either or both, which are explained below.
+  out of `FIC N` to `FIC P`, which keeps FIC PIC. It may also have `first author` and
+  `first title`, either or both, which are explained below.
 
 In both files, a comma is read just as a point would be, so `641,5945` is 641.5945, `641/,5` and
 `641',5` are 641.5, and `v.1,2` stands between `v.1` and `v.3`. A space still ends the number, as in
