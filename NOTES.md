@@ -1,9 +1,13 @@
 # Notes
 
 ## Open questions
-- **Is the comma in `641,/5` or `914,'24` a decimal point too?** The ticket names only a comma after
-  the slash or the apostrophe. One before it is read as a point as well, since `641./5` is 641.5 and
-  rule 8 would fail otherwise. So a short year needs a space, as in `914, '24`.
+- **Should a slip into a gap pass over books that aren't in?** The ticket passes over only those with
+  no shelf. But the row names its book as a landmark, which rule 2 forbids for one on loan, and the
+  shelver can't have seen it. So books on loan or away are passed over too, even a whole shelf of
+  them.
+- **Should it look past another collection?** `HILL` may fall between `FIC` and `J` books, while the
+  other books with no prefix stand beyond those. The ticket says that such a side doesn't count, so
+  nothing is listed for it, though rule 10 could be read as asking for more.
 
 ## Rules that must always hold
 1. Digits after the decimal point sort as a fraction: 641.5945 stands before 641.6.
@@ -17,6 +21,8 @@
 8. Writing a comma for a decimal point never changes a book's place or its shelves to check.
 9. Wherever a book was put back among those with its call number, that shelf is its own or is on my
    list to check.
+10. If one misreading leaves a book in a gap, I'm shown where in that collection the shelver would
+    have put it down.
 
 ## Other rules
 - Call numbers are read as Dewey, beside ones that are made of words, such as `FIC AUSTEN`.
@@ -27,8 +33,8 @@
   tie, so S54m stands before S541.
 - Punctuation parts words as a space does, so `J/FIC` and `N/F` are two words each. An apostrophe
   doesn't, and nor does a slash at or after a decimal point, as in `641/.5/945`. A point between
-  digits is always a decimal point, and a comma is read just as a point would be. A space always
-  ends a number.
+  digits is always a decimal point, and a comma is read just as a point would be, even in `641,/5`
+  or `914,'24`. A space always ends a number.
 - Letters that touch digits are a prefix and a number at the start of a label, so a label that's
   only a mark, `S54`, stands after `S6`. Later they're an author's mark, so `v10` stands before
   `v2`, and `REF q641.5` stands apart from `REF q 641.5` and has no slips in its digits.
@@ -50,7 +56,14 @@
   found nothing, it returns to the book where browsing was. Blank means empty or only spaces, even
   if another book has been selected in its list.
 - Shelves may leave gaps. A book in a gap is listed with no shelf, and is drawn among its nearest
-  neighbors. A slip that leads into a gap isn't suggested.
+  neighbors.
+- A misread call number that no range covers leads to the shelf of the nearest other book on each
+  side that's in and has a shelf, if that book is in its collection. If that shelf is the book's
+  own, or is listed already, the side adds nothing. A missed decimal point that stops at a book with
+  no shelf isn't suggested.
+- Two call numbers are in one collection if they have the same prefixes, and both or neither have a
+  Dewey number. A misread one is split up like any other label. Any number straight after the
+  prefixes counts here, so `J 92 LINCOLN` is in the collection of `J 641.5`.
 - A shelf may start at or after another's last call number, even inside what that takes in. Ranges
   that overlap further, run backward, start alike or share a name are refused. Shelves start alike
   if their first call numbers, authors and titles all stand together, however they're spelled.
@@ -76,7 +89,7 @@
   are taken for a whole number, or they're ignored. The first leads to the shelf of the very book at
   which it stops, and "look here" is beside that book.
 - The slips are likeliest in the order that README.md gives. If several lead to one shelf, it names
-  the likeliest.
+  the likeliest, even if that one only falls in a gap beside it.
 - Every list shows a shelf's name in full if it takes no more than a quarter of the screen's width.
   On a narrow screen the lists of books still give it up to 16 columns, and the list to check gives
   it all that the slip leaves. A name that must be cut loses its middle.
