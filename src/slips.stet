@@ -1,9 +1,10 @@
 // The slips that a shelver could make with one book, and how each would have them file it.
 import ./call_number { CallNumber }
+import ./collections
 import ./filing { Position }
 import ./library { Book, BookId, Library }
 import ./misreadings { Spelling }
-import ./shelves { Shelves }
+import ./shelves
 
 // From the likeliest to the least likely. `outcome` goes before the slip's `filed_as`.
 pub table Kind       | title: Str             | outcome: Str {
@@ -54,7 +55,7 @@ pub spec fn has_no_absent_neighbor(slip: Slip, books: [Book]) -> Bool {
 pub fn for_book(library: Library, id: BookId) -> List<Slip> {
   spec own = library.books[id].call
   spec own_words = own.words()
-  spec prefixes = prefix_size(own, library.shelves)
+  spec prefixes = collections.prefix_size(own, library.shelves)
   spec is_numbered = own.parts[prefixes].is_number()
   claim are_likeliest_first(result)
 
@@ -76,7 +77,7 @@ pub fn for_book(library: Library, id: BookId) -> List<Slip> {
 
   call = library.books[id].call
   words = call.words()
-  start = prefix_size(call, library.shelves)
+  start = collections.prefix_size(call, library.shelves)
   has_number = call.parts[start].is_number()
   var slips = all_misreadings(words, start, has_number).filter_map(found => apply(found, words))
   if has_number { slips += missed_points(library.books, call, start) }
@@ -234,32 +235,6 @@ fn of_word(kind: Kind, at: Size, spellings: [Spelling]) -> List<Misreading> {
   }
 
   spellings.map(word => Misreading { kind, at, word })
-}
-
-// How many words name the collection. That's all those before a Dewey number. Without one, only the
-// shelves can tell the collection in "J FIC DAHL" from the author in "FIC LE GUIN".
-fn prefix_size(call: CallNumber, shelves: Shelves) -> Size {
-  claim result < call.parts.size
-  claim every part in call.parts[..result] { not part.is_number() }
-
-  last = call.parts.size - 1
-  if call.parts.find_where(part => part.is_number()) is some(at) and is_dewey(call.words(), at) {
-    // Only the shelves can tell the volume in "FIC ODA 100" from the class in "J REF 100".
-    may_be_volume = at == last and at >= 2 and call.parts[at].fraction.is_empty()
-    if not (may_be_volume and shelves.has_prefix(call.parts[0].letters)) { return at }
-  }
-
-  for at, part in call.parts[..last] {
-    is_prefix = shelves.has_prefix(part.letters) or shelves.has_collection(call.parts[..at + 1])
-    if part.is_number() or not is_prefix { return at }
-  }
-
-  last
-}
-
-// A number is a volume or a year unless it comes first, or has three digits and doesn't follow V.
-fn is_dewey(words: [Text], at: Size) -> Bool {
-  at == 0 or (words[at].cut('.').0.size == 3 and words[at - 1] is not "V" | "VOL")
 }
 
 // Returns none if the slip makes a number too large to be a call number.
