@@ -39,6 +39,7 @@ pub type Library {
   pub readonly books: List<Book>,
   pub readonly shelves: Shelves,
   pub readonly homes: List<Size?>,  // each book's shelf, or none if no range covers it
+  pub readonly shelved: List<BookId>,  // the books that are in and have a shelf
   search_texts: List<Text>,  // each book's title and author, folded once and not at every key
 }
   // The books are in call number order.
@@ -53,6 +54,21 @@ pub type Library {
 
   claim @homes.size == @books.size
   claim every id in 0..@books.size { @homes[id] == @shelves.find(@books[id].position()) }
+  claim lists_shelved(@shelved, @books, @homes)
+
+// Whether `ids` has each book that's in and has a shelf, in order, and nothing else.
+spec fn lists_shelved(ids: [BookId], books: [Book], homes: [Size?]) -> Bool {
+  homes.size == books.size
+    and (every id in ids {
+      id < books.size and books[id].status is :checked_in and homes[id] is not none
+    })
+    and (every id, book in books {
+      if book.status is :checked_in and homes[id] is not none { ids.has(id) }
+    })
+    and (every i in 0..ids.size {
+      every j in i + 1..ids.size { ids[i] < ids[j] }
+    })
+}
 
 pub fn Library.new(take books: List<Book>, take shelves: Shelves) -> Library {
   // No book is lost or repeated, and identical copies keep their order.
@@ -64,7 +80,19 @@ pub fn Library.new(take books: List<Book>, take shelves: Shelves) -> Library {
   books.sort_with((a, b) => a.is_before(b))
   homes = books.map(book => shelves.find(book.position()))
   search_texts = books.map(book => filing.folded("{book.title} {book.author}"))
-  Library { books, shelves, homes, search_texts }
+  Library { shelved: shelved_of(books, homes), books, shelves, homes, search_texts }
+}
+
+fn shelved_of(books: [Book], homes: [Size?]) -> List<BookId> {
+  require homes.size == books.size
+  claim lists_shelved(result, books, homes)
+
+  var ids = List<BookId>()
+  for id, book in books {
+    if book.status is :checked_in and homes[id] is not none { ids.push(id) }
+  }
+
+  ids
 }
 
 // The books that should be standing on the shelves now, in order.

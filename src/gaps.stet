@@ -1,0 +1,57 @@
+// Where a shelver puts a book down when no range covers the call number that they read.
+import ./call_number { CallNumber }
+import ./collections
+import ./library { BookId, Library }
+
+pub table Side | word: Str {
+  after        | "after"
+  before       | "before"
+}
+
+// The place just after the last book ahead of a gap, or just before the first one beyond it.
+pub data Edge { side: Side, book: BookId }
+
+// The edges of the gap that `call` is in, where the book `sought` could have been put.
+pub fn edges(library: Library, call: CallNumber, sought: BookId) -> List<Edge> {
+  claim every edge: Edge { result.has(edge) == is_edge(edge, library, call, sought) }
+
+  // The earlier one comes first.
+  claim result.size <= 2
+  claim if result.size == 2 { result[0].side is :after and result[1].side is :before }
+
+  shelved = library.shelved
+  at = shelved.partition_point(id => library.books[id].call.is_before(call))
+  var nearest = List<Edge>()
+  if shelved[..at].last_where(id => id != sought) is some(book) {
+    nearest.push(Edge { side: :after, book })
+  }
+
+  if shelved[at..].first_where(id => id != sought) is some(book) {
+    nearest.push(Edge { side: :before, book })
+  }
+
+  nearest.filter(edge => collections.are_same(library.books[edge.book].call, call, library.shelves))
+}
+
+// Its book is the nearest on that side that the shelver would see, and is in the same collection.
+pub spec fn is_edge(edge: Edge, library: Library, call: CallNumber, sought: BookId) -> Bool {
+  books = library.books
+  is_seen(library, edge.book, sought)
+    and collections.are_same(books[edge.book].call, call, library.shelves)
+    and match edge.side {
+      :after => books[edge.book].call.is_before(call) and every later in edge.book + 1..books.size {
+        if is_seen(library, later, sought) { not books[later].call.is_before(call) }
+      }
+      :before => not books[edge.book].call.is_before(call) and every earlier in 0..edge.book {
+        if is_seen(library, earlier, sought) { books[earlier].call.is_before(call) }
+      }
+    }
+}
+
+// It's another book, which is in and has a shelf.
+spec fn is_seen(library: Library, id: Int, sought: BookId) -> Bool {
+  0 <= id < library.books.size
+    and id != sought
+    and library.books[id].status is :checked_in
+    and library.homes[id] is not none
+}
