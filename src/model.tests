@@ -178,29 +178,64 @@ pub fn proper_sides(copies: [Copy], sought: Copy) -> Sides {
   sides(copies, sought, sought.shelf(), one => one.order() < sought.order())
 }
 
-pub data Place { shelf: Text, kind: Kind, filed_as: Text, sides: Sides }
+// `edge` is blank unless the slip falls in a gap, and is then "after" or "before" and a title.
+pub data Place { shelf: Text, kind: Kind, filed_as: Text, edge: Text = "", sides: Sides }
 
 // The other shelves to check, likeliest first.
 pub fn places(copies: [Copy], sought: Copy) -> List<Place> {
-  var found = List<Place>(), seen = [sought.shelf()].list()
+  var found = List<Place>(), seen = List<Text>()
+  if sought.shelf() is some(home) { seen.push(shelves[home].0) }
   for kind in Kind.all {
     for stand_in in after_slip(kind, sought, copies) {
-      shelf = stand_in.shelf() else continue
-      if seen.has(shelf) { continue }
-      seen.push(shelf)
-      near = sides(copies, sought, shelf, one => {
-        if kind is :only_the_label { return one.label.key() <= sought.label.key() }
-        one.order() < stand_in.order()
-          or (one.order() == stand_in.order() and kind is not :missed_point_early)
-      })
-
-      filed_as = stand_in.label.text()
-      found.push(Place { shelf: shelves[shelf].0, kind, filed_as, sides: near })
+      for place in put_down(kind, stand_in, sought, copies) {
+        if seen.has(place.shelf) { continue }
+        seen.push(place.shelf)
+        found.push(place)
+      }
     }
   }
 
   found
 }
+
+fn put_down(kind: Kind, stand_in: Copy, sought: Copy, copies: [Copy]) -> List<Place> {
+  shelf = stand_in.shelf() else {
+    is_misread = kind is not :only_the_label | :missed_point_late | :missed_point_early
+    return if is_misread { beside_gap(kind, stand_in.label, sought, copies) } else { [] }
+  }
+
+  near = sides(copies, sought, shelf, one => {
+    if kind is :only_the_label { return one.label.key() <= sought.label.key() }
+    one.order() < stand_in.order()
+      or (one.order() == stand_in.order() and kind is not :missed_point_early)
+  })
+
+  [Place { shelf: shelves[shelf].0, kind, filed_as: stand_in.label.text(), sides: near }]
+}
+
+// Beside the nearest book on each side that's standing on a shelf, if it's in the same collection.
+fn beside_gap(kind: Kind, misread: Label, sought: Copy, copies: [Copy]) -> List<Place> {
+  others =
+    copies.filter(one => one != sought and one.status is :checked_in and one.shelf() is not none)
+  earlier = others.filter(one => one.label.key() < misread.key()).max_by(one => one.order())
+  later = others.filter(one => one.label.key() > misread.key()).min_by(one => one.order())
+  var found = List<Place>()
+  for (word, nearest) in [("after", earlier), ("before", later)] {
+    book = nearest else continue
+    if book.label.collection() != misread.collection() { continue }
+    found.push(Place {
+      shelf: shelves[book.shelf() else panic("it has one")].0,
+      kind,
+      filed_as: misread.text(),
+      edge: "{word} {book.title}",
+      sides: sides(copies, sought, book.shelf(), one => one.label.key() < misread.key()),
+    })
+  }
+
+  found
+}
+
+fn Label.collection(self) -> (List<Text>, Bool) { (@prefixes, @digits.is_empty()) }
 
 // The books that it ends up beside, or the book itself with each misread label.
 fn after_slip(kind: Kind, sought: Copy, copies: [Copy]) -> List<Copy> {
@@ -244,7 +279,7 @@ fn after_slip(kind: Kind, sought: Copy, copies: [Copy]) -> List<Copy> {
     }
   }
 
-  found.map(label => Copy { ..sought, label })
+  found.filter(label => label != own).map(label => Copy { ..sought, label })
 }
 
 fn swapped(text: Str, at: Size) -> Text {

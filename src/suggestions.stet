@@ -1,10 +1,24 @@
 // The other shelves to check for a missing book.
+import ./gaps { Edge }
 import ./landmarks { Spot }
 import ./library { BookId, Library }
 import ./slips { Slip }
 
-// `shelf` is a position in `Shelves.all`.
-pub data Suggestion { shelf: Size, slip: Slip }
+// `shelf` is a position in `Shelves.all`. There's an `edge` if the slip falls in a gap beside it.
+pub data Suggestion { shelf: Size, slip: Slip, edge: Edge? = none }
+
+// The slip leads straight to the shelf, or into a gap with one of that shelf's books at an edge.
+spec fn leads_there(found: Suggestion, library: Library, id: BookId) -> Bool {
+  edge = found.edge else return found.slip.shelf(library, id) == found.shelf
+  is_put_down_at(edge, found.slip, library, id) and library.homes[edge.book] == found.shelf
+}
+
+// The slip is a misread call number that no range covers, and this is an edge of its gap.
+spec fn is_put_down_at(edge: Edge, slip: Slip, library: Library, id: BookId) -> Bool {
+  slip.neighbor is none
+    and library.shelves.all.all(shelf => not shelf.covers(slip.filed_as))
+    and gaps.is_edge(edge, library, slip.filed_as, id)
+}
 
 // Returns the likeliest first.
 pub fn for_book(library: Library, id: BookId) -> List<Suggestion> {
@@ -19,13 +33,24 @@ pub fn for_book(library: Library, id: BookId) -> List<Suggestion> {
 
   // Each shelf comes with one of the book's slips, which really leads there.
   claim every found in result {
-    candidates.has(found.slip) and found.slip.shelf(library, id) == found.shelf
+    candidates.has(found.slip) and leads_there(found, library, id)
   }
 
   // Every other shelf that a slip leads to is listed, under a slip that's at least as likely.
   claim every slip in candidates {
     if slip.shelf(library, id) is some(shelf) and shelf != home {
       result.any(found => found.shelf == shelf and Int(found.slip.kind) <= Int(slip.kind))
+    }
+  }
+
+  // So is the shelf at each edge of a gap that a misreading leaves the book in.
+  claim every slip in candidates {
+    every edge: Edge {
+      if is_put_down_at(edge, slip, library, id) {
+        library.homes[edge.book] is some(shelf)
+          and (shelf == home
+            or result.any(found => found.shelf == shelf and Int(found.slip.kind) <= Int(slip.kind)))
+      }
     }
   }
 
@@ -68,13 +93,23 @@ fn one_per_shelf(candidates: [Slip], library: Library, id: BookId) -> List<Sugge
 
   // Each shelf comes with one of the slips, which really leads there.
   claim every found in result {
-    candidates.has(found.slip) and found.slip.shelf(library, id) == found.shelf
+    candidates.has(found.slip) and leads_there(found, library, id)
   }
 
   // No other shelf that a slip leads to is left out, or given a less likely slip.
   claim every slip in candidates {
     if slip.shelf(library, id) is some(shelf) and shelf != home {
       result.any(found => found.shelf == shelf and Int(found.slip.kind) <= Int(slip.kind))
+    }
+  }
+
+  claim every slip in candidates {
+    every edge: Edge {
+      if is_put_down_at(edge, slip, library, id) {
+        library.homes[edge.book] is some(shelf)
+          and (shelf == home
+            or result.any(found => found.shelf == shelf and Int(found.slip.kind) <= Int(slip.kind)))
+      }
     }
   }
 
@@ -86,32 +121,47 @@ fn one_per_shelf(candidates: [Slip], library: Library, id: BookId) -> List<Sugge
 
   var kept = List<Suggestion>()
   for slip in candidates {
-    shelf = slip.shelf(library, id) else continue
-    if shelf != library.homes[id] and not kept.any(found => found.shelf == shelf) {
-      kept.push(Suggestion { shelf, slip })
+    for place in places_after(slip, library, id) {
+      if place.shelf != library.homes[id] and not kept.any(found => found.shelf == place.shelf) {
+        kept.push(place)
+      }
     }
   }
 
   kept
 }
 
+// Where one slip could leave the book `id`, in shelf order.
+fn places_after(slip: Slip, library: Library, id: BookId) -> List<Suggestion> {
+  if slip.shelf(library, id) is some(shelf) { return [Suggestion { shelf, slip }] }
+  if slip.neighbor is not none { return [] }
+  gaps.edges(library, slip.filed_as, id).map(edge => Suggestion {
+    shelf: library.homes[edge.book] else panic("a book at an edge has a shelf"),
+    slip,
+    edge,
+  })
+}
+
 // Where on the suggested shelf the book `sought` would have been put.
 pub fn Suggestion.spot(self, library: Library, sought: BookId) -> Spot {
   require sought < library.books.size
   require if @slip.neighbor is some(other) { other < library.books.size }
+  require if @edge is some(edge) { edge.book < library.books.size }
   claim result.shelf == @shelf and result.gap <= library.books.size
 
   // The books ahead of the place are just those that the shelver would have passed.
   claim every id, book in library.books {
-    (id < result.gap) == match @slip.neighbor {
-      some(other) => id < other or (id == other and @slip.kind is not :missed_point_early)
-      none => not @slip.position_of(library.books[sought]).is_before(book.position())
+    (id < result.gap) == match (@edge, @slip.neighbor) {
+      (some(edge), _) => id < edge.book or (id == edge.book and edge.side is :after)
+      (none, some(other)) => id < other or (id == other and @slip.kind is not :missed_point_early)
+      (none, none) => not @slip.position_of(library.books[sought]).is_before(book.position())
     }
   }
 
-  gap = match @slip.neighbor {
-    some(other) => if @slip.kind is :missed_point_early { other } else { other + 1 }
-    none => {
+  gap = match (@edge, @slip.neighbor) {
+    (some(edge), _) => if edge.side is :before { edge.book } else { edge.book + 1 }
+    (none, some(other)) => if @slip.kind is :missed_point_early { other } else { other + 1 }
+    (none, none) => {
       misread = @slip.position_of(library.books[sought])
       library.books.partition_point(book => not misread.is_before(book.position()))
     }

@@ -33,6 +33,22 @@ test "a book with no shelf of its own still has suggestions" {
   expect suggested(["YA 641.5"], ["600-699"]) == ["600-699: overlooked_prefix 641.5"]
 }
 
+test "a slip into a gap doesn't lead home, or on to the shelf beyond" {
+  expect suggested(["421", "405", "420", "400"], ["400-400", "405-405", "420-429"])
+    == ["405-405: swapped_digits 412", "400-400: swapped_digits 241"]
+}
+
+test "a slip into a gap takes a shelf from a less likely slip that leads straight there" {
+  ranges = ["500-599", "630-699"]
+  expect suggested(["641"], ranges) == ["500-599: look_alike_digit 541"]
+  expect suggested(["641", "550"], ranges) == ["500-599: swapped_digits 614"]
+}
+
+test "a missed decimal point that stops at a book with no shelf isn't listed" {
+  expect suggested(["222.2222", "222.9", "223"], ["222.2-222.2", "223-223"])
+    .all(row => not row.contains("missed_point"))
+}
+
 test "after a missed decimal point, the book is on the right side of its neighbor" {
   labels = ["641.55", "641.333", "641.444", "641.6", "641.7", "641.777"]
   library = library_of(labels, ["641.3-641.4", "641.5-641.5", "641.6-641.9"])
@@ -130,6 +146,7 @@ test "each book's places and landmarks agree with a model of a whole library" (h
       shelf: library.shelves.all[found.shelf].name,
       kind: found.slip.kind,
       filed_as: found.slip.filed_as.label,
+      edge: found.edge.map(edge => "{edge.side.word} {library.books[edge.book].title}") else "",
       sides: sides_of(library, found.spot(library, id), id),
     })
 

@@ -149,7 +149,11 @@ fn suggestion_text(
   match column {
     0 => shortened(library.shelves.all[suggestion.shelf].name, name_width)
     1 => slip.kind.title
-    else => "{slip.kind.outcome} {slip.filed_as.label}"
+    else => {
+      outcome = "{slip.kind.outcome} {slip.filed_as.label}"
+      edge = suggestion.edge else return outcome
+      "{outcome}, {edge.side.word} {library.books[edge.book].call.label}"
+    }
   }
 }
 
