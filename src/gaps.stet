@@ -19,33 +19,61 @@ pub fn edges(library: Library, call: CallNumber, sought: BookId) -> List<Edge> {
   claim result.size <= 2
   claim if result.size == 2 { result[0].side is :after and result[1].side is :before }
 
+  nearest(library, call, sought)
+    .filter(edge => collections.are_same(library.books[edge.book].call, call, library.shelves))
+}
+
+fn nearest(library: Library, call: CallNumber, sought: BookId) -> List<Edge> {
+  claim every edge: Edge { result.has(edge) == is_nearest(edge, library, call, sought) }
+  claim result.size <= 2
+  claim if result.size == 2 { result[0].side is :after and result[1].side is :before }
+
   shelved = library.shelved
+  prove every i in 0..shelved.size {
+    every j in i + 1..shelved.size {
+      if library.books[shelved[j]].call.is_before(call) {
+        library.books[shelved[i]].call.is_before(call)
+      }
+    }
+  } by {
+    call_number.order_is_consistent(
+      library.books[shelved[j]].call,
+      library.books[shelved[i]].call,
+      call,
+    )
+  }
+
   at = shelved.partition_point(id => library.books[id].call.is_before(call))
-  var nearest = List<Edge>()
+  prove every i in 0..shelved.size { library.books[shelved[i]].call.is_before(call) == (i < at) }
+  var found = List<Edge>()
   if shelved[..at].last_where(id => id != sought) is some(book) {
-    nearest.push(Edge { side: :after, book })
+    found.push(Edge { side: :after, book })
   }
 
   if shelved[at..].first_where(id => id != sought) is some(book) {
-    nearest.push(Edge { side: :before, book })
+    found.push(Edge { side: :before, book })
   }
 
-  nearest.filter(edge => collections.are_same(library.books[edge.book].call, call, library.shelves))
+  found
 }
 
-// Its book is the nearest on that side that the shelver would see, and is in the same collection.
+// A side counts only if its book is in the same collection.
 pub spec fn is_edge(edge: Edge, library: Library, call: CallNumber, sought: BookId) -> Bool {
+  is_nearest(edge, library, call, sought)
+    and collections.are_same(library.books[edge.book].call, call, library.shelves)
+}
+
+// Its book is the nearest on that side that the shelver would see.
+spec fn is_nearest(edge: Edge, library: Library, call: CallNumber, sought: BookId) -> Bool {
   books = library.books
-  is_seen(library, edge.book, sought)
-    and collections.are_same(books[edge.book].call, call, library.shelves)
-    and match edge.side {
-      :after => books[edge.book].call.is_before(call) and every later in edge.book + 1..books.size {
-        if is_seen(library, later, sought) { not books[later].call.is_before(call) }
-      }
-      :before => not books[edge.book].call.is_before(call) and every earlier in 0..edge.book {
-        if is_seen(library, earlier, sought) { books[earlier].call.is_before(call) }
-      }
+  is_seen(library, edge.book, sought) and match edge.side {
+    :after => books[edge.book].call.is_before(call) and every later in edge.book + 1..books.size {
+      if is_seen(library, later, sought) { not books[later].call.is_before(call) }
     }
+    :before => not books[edge.book].call.is_before(call) and every earlier in 0..edge.book {
+      if is_seen(library, earlier, sought) { books[earlier].call.is_before(call) }
+    }
+  }
 }
 
 // It's another book, which is in and has a shelf.

@@ -62,7 +62,15 @@ pub fn for_book(library: Library, id: BookId) -> List<Suggestion> {
     }
   }
 
+  // Nobody is told to look beside a book that isn't there, or beside the missing book itself.
   claim every found in result { slips.has_no_absent_neighbor(found.slip, library.books) }
+  claim every found in result {
+    if found.edge is some(edge) {
+      edge.book != id
+        and edge.book < library.books.size
+        and library.books[edge.book].status is :checked_in
+    }
+  }
 
   // The likeliest shelves come first.
   claim every i in 0..result.size {
@@ -76,63 +84,82 @@ pub fn for_book(library: Library, id: BookId) -> List<Suggestion> {
     }
   }
 
-  one_per_shelf(slips.for_book(library, id), library, id)
-}
-
-// Keeps the first slip that leads to each shelf other than the book's own.
-fn one_per_shelf(candidates: [Slip], library: Library, id: BookId) -> List<Suggestion> {
-  spec home = library.homes[id]
-  proved require slips.are_likeliest_first(candidates)
-  proved require slips.parts_are_in_order(candidates, library)
-  claim every found in result { found.shelf != home }
-  claim every i in 0..result.size {
-    every j in 0..i {
-      result[j].shelf != result[i].shelf and Int(result[j].slip.kind) <= Int(result[i].slip.kind)
-    }
+  places = places_after_each(slips.for_book(library, id), library, id)
+  prove every slip in candidates {
+    if slip.shelf(library, id) is some(shelf) { places.has(Suggestion { shelf, slip }) }
   }
 
-  // Each shelf comes with one of the slips, which really leads there.
-  claim every found in result {
-    candidates.has(found.slip) and leads_there(found, library, id)
-  }
-
-  // No other shelf that a slip leads to is left out, or given a less likely slip.
-  claim every slip in candidates {
-    if slip.shelf(library, id) is some(shelf) and shelf != home {
-      result.any(found => found.shelf == shelf and Int(found.slip.kind) <= Int(slip.kind))
-    }
-  }
-
-  claim every slip in candidates {
+  prove every slip in candidates {
     every edge: Edge {
       if is_put_down_at(edge, slip, library, id) {
-        library.homes[edge.book] is some(shelf)
-          and (shelf == home
-            or result.any(found => found.shelf == shelf and Int(found.slip.kind) <= Int(slip.kind)))
+        library.homes[edge.book] is some(shelf) and places.has(Suggestion { shelf, slip, edge })
       }
     }
   }
 
+  one_per_shelf(places, library.homes[id])
+}
+
+// Keeps the first place on each shelf other than `home`.
+fn one_per_shelf(places: [Suggestion], home: Size?) -> List<Suggestion> {
+  proved require are_in_order(places)
+  claim every found in result { found.shelf != home and places.has(found) }
   claim every i in 0..result.size {
-    every j in 0..i {
-      if result[i].slip.kind is :only_the_label { result[j].shelf < result[i].shelf }
+    every j in 0..i { result[j].shelf != result[i].shelf }
+  }
+
+  claim are_in_order(result)
+
+  // No other shelf is left out, or given a less likely slip.
+  claim every place in places {
+    if place.shelf != home {
+      result.any(
+        found => found.shelf == place.shelf and Int(found.slip.kind) <= Int(place.slip.kind)
+      )
     }
   }
 
   var kept = List<Suggestion>()
-  for slip in candidates {
-    for place in places_after(slip, library, id) {
-      if place.shelf != library.homes[id] and not kept.any(found => found.shelf == place.shelf) {
-        kept.push(place)
-      }
+  for place in places {
+    if place.shelf != home and not kept.any(found => found.shelf == place.shelf) {
+      kept.push(place)
     }
   }
 
   kept
 }
 
+// The likeliest come first, and those for reading only the label are in shelf order.
+spec fn are_in_order(places: [Suggestion]) -> Bool {
+  every i in 0..places.size {
+    every j in 0..i {
+      Int(places[j].slip.kind) <= Int(places[i].slip.kind)
+        and if places[i].slip.kind is :only_the_label { places[j].shelf <= places[i].shelf }
+    }
+  }
+}
+
+fn places_after_each(candidates: [Slip], library: Library, id: BookId) -> List<Suggestion> {
+  proved require slips.are_likeliest_first(candidates)
+  proved require slips.parts_are_in_order(candidates, library)
+  claim every place: Suggestion {
+    result.has(place) == (candidates.has(place.slip) and leads_there(place, library, id))
+  }
+
+  claim are_in_order(result)
+
+  var places = List<Suggestion>()
+  for slip in candidates { places += places_after(slip, library, id) }
+
+  places
+}
+
 // Where one slip could leave the book `id`, in shelf order.
 fn places_after(slip: Slip, library: Library, id: BookId) -> List<Suggestion> {
+  claim every place: Suggestion {
+    result.has(place) == (place.slip == slip and leads_there(place, library, id))
+  }
+
   if slip.shelf(library, id) is some(shelf) { return [Suggestion { shelf, slip }] }
   if slip.neighbor is not none { return [] }
   gaps.edges(library, slip.filed_as, id).map(edge => Suggestion {
