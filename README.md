@@ -78,6 +78,26 @@ the shelf ahead of all of James Patterson.
 
 A book whose call number is misread keeps its own author and title, and those choose its shelf.
 
+## A slip that falls between two shelves
+If no range covers a misread call number, the shelver still puts the book down, at the end of one
+shelf or the start of the next. So the list has the shelf of the nearest other book on each side. If
+A ends at `425 KAY` and B starts at `430 ORR`, then `J 429 FOX` has these rows:
+
+| Check | Slip | What happened |
+|-|-|-|
+| A | Overlooked prefix | read as 429 FOX, after 425 KAY |
+| B | Overlooked prefix | read as 429 FOX, before 430 ORR |
+
+- The row names that book by its label, and "look here" is just after or just before it.
+- Books that have no shelf are passed over, and so are those that are on loan or away.
+- A side counts only if its book is in the same collection as the misread call number. That means
+  the same prefixes, and a Dewey number in both or in neither. One side may count alone.
+- These rows rank by their slip, like any others, with the earlier side just ahead of the later. A
+  shelf is still listed only once, and never if it's the book's own.
+
+Reading only the label and a missed decimal point don't misread the call number, so they have no
+such rows.
+
 ## Limits
 - **A space always ends a number.** `641.594 5` is two numbers, so it stands before 641.5941. Write
   `641.5945`, even if the spine breaks it over two lines.
@@ -88,8 +108,9 @@ A book whose call number is misread keeps its own author and title, and those ch
   the books between them. The message is "a quote here joins this row to a later one". If the cell
   is as you meant it, put its text on one line.
 - **The 100 in `FIC ODA no.100 c.2` is taken for a Dewey number,** so the shelves to check come from
-  slips in those digits, and not in the author's name. Write `FIC ODA v.100 c.2`, with `v.` for the
-  rest of the series too, or leave off the `c.2`.
+  slips in those digits, and not in the author's name. Beside a gap, it isn't in the collection of
+  the other novels. Write `FIC ODA v.100 c.2`, with `v.` for the rest of the series too, or leave
+  off the `c.2`.
 
 ## What's proved
 The proofs start from call numbers, authors and titles that have been read, and end just before the
@@ -114,7 +135,8 @@ screen is painted. They cover the calls that return, so they don't rule out a cr
 - On a suggested shelf, "look here" is after all that sorts up to the misread call number with the
   book's own author and title, and before the rest. After a missed decimal point, it's just before
   or just after the book at which that stops, which is one that's in. For reading only the label,
-  it's just after that shelf's part of the call number.
+  it's just after that shelf's part of the call number. For a slip into a gap, it's just after or
+  just before the book at that edge, which is in, and isn't the missing one.
 - Given a place's landmarks, the spines are laid out side by side, with the sought book in the
   middle of the nearest ones and none skipped. A side stops early only if the next doesn't fit.
 
@@ -126,8 +148,11 @@ screen is painted. They cover the calls that return, so they don't rule out a cr
   for reading only the label. No other shelf is, and they're in shelf order.
 - A missed decimal point stops at the first book that's in and seems smaller, coming from the right,
   or larger, coming from the left. It's a slip only if that book is on the wrong side.
-- The shelves to check are just those that the open book's slips lead to, apart from its own. Each
-  is listed once, under the likeliest kind of slip that leads there, and the likeliest come first.
+- A misread call number that no range covers leads to the shelf of the nearest other book on each
+  side that's in and has a shelf, if that book counts as being in its collection, and to no other.
+- The shelves to check are just those that the open book's slips lead to, straight or by a gap,
+  apart from its own. Each is listed once, under the likeliest kind of slip that leads there, and
+  the likeliest come first.
 
 ## What's only tested
 - Reading the files, and the line that's named for a mistake. Generated files check that good rows
@@ -140,6 +165,8 @@ screen is painted. They cover the calls that return, so they don't rule out a cr
 - That a shelf's first title is refused unless a book has its author.
 - What the end of a range takes in, and that valid ranges are accepted.
 - For a missed decimal point, which books are compared, and which of two seems smaller.
+- Which call numbers count as being in one collection, and that the earlier side of a gap is listed
+  just ahead of the later.
 - That a slip's shelf is the one for the book where it stops, or for the misread call number with
   the book's own author and title.
 - Searching, moving about, and the screens: that each shows the right list or place, how much of

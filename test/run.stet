@@ -17,9 +17,9 @@ fn wait_for(terminal: net.Conn, edit screen: tui.Pane, text: Str) {
 }
 
 // What to type, and what the screen should then show.
-const steps: [(Str, Str); 9] = [
+const steps: [(Str, Str); 12] = [
   ("\x1b[C", "Shelf S1: 001 to 001"),
-  ("/", "400,000 books found"),
+  ("/", "400,001 books found"),
   ("volume 123641", "1 book found"),
   ("\r", "Shelf S641: 641 to 641"),
   ("\r", "read as 614.123 ABC"),
@@ -27,6 +27,9 @@ const steps: [(Str, Str); 9] = [
   ("\x1b", "1 book found"),
   ("\x15novel 54321\r", "Shelf F543: FIC WRI (Writer, A.; Novel 54300) to FIC WRI"),
   ("\r", "1 of 999. Shelf F0: FIC WRI (Writer, A.; Novel 0) to FIC WRI"),
+  ("\x1b", "should be here"),
+  ("\x1b", "1 book found"),
+  ("\x15stray\r\r", "read as FIC WRY, after FIC WRI"),
 ]
 
 // It's larger than a branch library, and isn't in order. One call number fills 1,000 shelves.
@@ -40,6 +43,7 @@ fn write_library() {
 
   for n in 0..1000 { shelves.add("S{n},{n.zero_pad(3)},{n.zero_pad(3)},,\n") }
   for n in reverse 0..100_000 { books.add("FIC WRI,Novel {n},A. Writer,in\n") }
+  books.add("FIC WYR,Stray,B. Wyre,in\n")
   for n in 0..1000 {
     shelves.add("F{n},FIC WRI,FIC WRI,\"Writer, A.\",Novel {n * 100}\n")
   }
