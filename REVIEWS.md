@@ -1,0 +1,86 @@
+# Reviews
+
+## 2027-01-07, at 2075f64
+I ran the built program in a terminal, and tried:
+
+- the sample, the ticket's cases 1 to 3, and ranges written from each shelf's first and last book,
+  with series, initials and fiction that has no prefix
+- files that are empty, cut short or joined to themselves, or have stray quotes, a byte order mark,
+  UTF-16, bare CRs or control characters
+- accents and other scripts in labels, names and searches
+- about 400 openings of books with random labels, under random keys, on screens from 1 to 200
+  columns wide and 1 to 60 rows high. Nothing crashed.
+- a million books on 36,764 shelves. They loaded in 6 s, and a list to check took under a second.
+
+I found two bugs. Both give a wrong list to check with no warning, when ranges are written from the
+first and last book, as TICKET.md says that they are. NOTES.md's "the shelves decide" describes what
+the program does in both, but the answers break its rules 5 and 10.
+
+### Bug 1: on a shelf that one author fills, the author is called a prefix
+    call number,title,author,status
+    FIC DOY,The Commitments,Roddy Doyle,in
+    FIC NOV,Uprooted,Naomi Novik,in
+    FIC ODA v.1,One Piece 1,Eiichiro Oda,in
+    FIC ODA v.60,One Piece 60,Eiichiro Oda,in
+    FIC ORW,Animal Farm,George Orwell,in
+    FIC WOO,Orlando,Virginia Woolf,in
+
+    shelf,first,last
+    F1,FIC DOY,FIC NOV
+    F2,FIC ODA v.1,FIC ODA v.60
+    F3,FIC ORW,FIC WOO
+
+| Book | The right list | What the program listed |
+|-|-|-|
+| One Piece 60 | F1, Swapped letters, `read as FIC OAD V 60, after FIC NOV` | F3, Overlooked prefix, `read as FIC V 60` |
+| The Commitments | F2, `read as FIC ODY, after FIC ODA v.60`, and then F3 | F3 alone |
+
+ODA is the author, so no overlooked prefix leads to F3 (rule 5), and One Piece is in the same
+collection as the other novels (rule 10). The program gives both right lists if F2 starts at
+`FIC ODA`, which holds the same books. A shelf from `FIC KING, L` to `FIC KING, S` does the same:
+Carrie is sent to the S's, for an "Overlooked prefix" that's `read as FIC S`.
+
+### Bug 2: in fiction with no prefix, a surname at the end of a range is called a prefix
+    call number,title,author,status
+    ADAMS D,Mostly Harmless,Douglas Adams,in
+    ADDISON K,The Goblin Emperor,Katherine Addison,in
+    AGEE J,Morning Watch,James Agee,in
+    CHRISTIE A,Curtain,Agatha Christie,in
+    DAHL R,Matilda,Roald Dahl,in
+    WOOLF V,Orlando,Virginia Woolf,in
+
+    shelf,first,last
+    F1,ADAMS D,ADDISON K
+    F2,AGEE J,CHRISTIE A
+    F3,DAHL R,WOOLF V
+
+| Book | The right list | What the program listed |
+|-|-|-|
+| Matilda | F1 and then F2, Swapped letters, `read as ADHL R` | "No single slip leads to another shelf." |
+| Curtain | F3, Swapped letters, `read as CRHISTIE A, before DAHL R` | the same |
+
+These books are all one collection, so rule 10 applies, as in the ticket's case 3. The program lists
+the right shelves if the initials are taken out of both files. With the shelves `A` to `B`,
+`CHRISTIE A` to `D` and `E` to `Z`, it sends Curtain to the first, for an "Overlooked prefix" that's
+`read as A`, and leaves out the third, where `HCRISTIE A` belongs.
+
+### For the owner to decide
+These follow README.md or NOTES.md, but could keep a book from being found. I saw each of them.
+
+1. **A collection with no shelf loses its overlooked prefix, unless it has Dewey numbers.** With
+   shelves for `600` to `699` and `FIC A` to `FIC Z`, and none for the new books, `NEW 641.5 ROS`
+   lists the first. `NEW FIC DAH` has "No single slip leads to another shelf."
+2. **A shelf whose books are all out is passed over beside a gap.** In the ticket's case 1 with
+   German on loan, Runes has A and C (`before 492 ELM`), and not B, which is the very next shelf.
+3. **Another collection can hide both sides of a gap.** With shelves for `ADA` to `COX`, `FIC BOB`,
+   `J ABE` to `J HILL`, and `KAY`, nothing is listed for `J HILL` read as `HILL`.
+4. **One book with no shelf can hide a missed decimal point.** `641.5945 HAZ` has the row "it
+   follows 641.815 FOR", at the end of a shelf. Add `641.86 SAF` just beyond that shelf's range, and
+   the row is gone. The ticket leaves this slip unchanged.
+5. **A co-author, dates or Jr. move a book.** `James Patterson and Maxine Paetro` stands before Ann
+   Patchett, `Patterson, James, 1947-` after all of `James Patterson`, and `Kurt Vonnegut, Jr.` is
+   filed under Kurt. Where a call number fills several shelves, that order chooses the shelf.
+6. **`FIC ODA no.100 c.2` as a shelf's last book hides that shelf** from a slip into the gap after
+   it, such as `FIC DOY` read as `FIC ODY`.
+7. **The end of a gap's row is cut at 80 columns,** once a shelf has a name like `Adult Nonfiction
+   Bay 12`: `read as 614.5945 HAZ, after 61…`. That loses the label that the row is meant to name.
