@@ -114,7 +114,11 @@ such rows.
 
 ## What's proved
 The proofs start from call numbers, authors and titles that have been read, and end just before the
-screen is painted. They cover the calls that return, so they don't rule out a crash.
+screen is painted. They don't rule out a crash.
+
+They also take on trust which words of a label are prefixes, and which is the author. The slips and
+the collections depend on that, and it's only tested. It can go wrong, as on a shelf from
+`FIC ODA v.1` to `FIC ODA v.60`, and then the list to check is wrong too. REVIEWS.md has the cases.
 
 **Order and shelves**
 - Of two call numbers that agree up to a decimal point, the one with the smaller fraction stands
@@ -129,25 +133,27 @@ screen is painted. They cover the calls that return, so they don't rule out a cr
 - After any keys, the list for browsing has every book that's in, once, in order, and no other.
 
 **Landmarks**
-- The landmarks chosen for a place are just the other books that are in and belong on that shelf, or
-  on any if the place is in a gap. They're in order, with none skipped, and none is on loan.
+- The landmarks for a place are just the other books that are in and belong on that shelf. For a
+  book with no shelf, they're all the others that are in. They're in order, with none skipped, and
+  none is on loan.
 - A book's own place is on its own shelf, with each neighbor on its proper side.
-- On a suggested shelf, "look here" is after all that sorts up to the misread call number with the
-  book's own author and title, and before the rest. After a missed decimal point, it's just before
-  or just after the book at which that stops, which is one that's in. For reading only the label,
-  it's just after that shelf's part of the call number. For a slip into a gap, it's just after or
-  just before the book at that edge, which is in, and isn't the missing one.
-- Given a place's landmarks, the spines are laid out side by side, with the sought book in the
-  middle of the nearest ones and none skipped. A side stops early only if the next doesn't fit.
+- On a suggested shelf, "look here" is:
+  - for a misread call number, where the misread book would stand in order, after any equals
+  - for a slip into a gap, beside the book at that edge, which is in and isn't the missing one
+  - for a missed decimal point, beside the book where the shelver stops, which is in
+  - for reading only the label, just after that shelf's books with the same call number
+- The spines are laid out side by side, with the sought book between its nearest landmarks and none
+  skipped. A side stops early only if the next spine doesn't fit.
 
 **Slips**
 - A book's slips are all those in the table above, and no others. Apart from reading only the label
   and a missed decimal point, each is the book's own label with one word dropped or misread in the
-  way that it names. One whose label can't be read, because its number is too large, is left out.
+  way that it names. A misreading that isn't a call number, such as a huge number, is left out.
 - Every other shelf where a book with the same call number belongs, whatever its status, is listed
   for reading only the label. No other shelf is, and they're in shelf order.
-- A missed decimal point stops at the first book that's in and seems smaller, coming from the right,
-  or larger, coming from the left. It's a slip only if that book is on the wrong side.
+- A shelver who misses the decimal point stops at the first book that's in and seems smaller, coming
+  from the right, or larger, coming from the left. It's a slip only if that book is on the wrong
+  side of the missing one.
 - A misread call number that no range covers leads to the shelf of the nearest other book on each
   side that's in and has a shelf, if that book counts as being in its collection, and to no other.
 - The shelves to check are just those that the open book's slips lead to, straight or by a gap,
@@ -159,16 +165,18 @@ screen is painted. They cover the calls that return, so they don't rule out a cr
   all load, that the first bad one is reported, and that stray quotes don't hide rows.
 - Splitting a label, or a misread one, into its parts, and telling its prefixes from its author.
   That includes reading a comma as a decimal point.
-- The order of authors' marks, such as S54m, and of a number that touches a second prefix, as in
-  REF q641.5. The proof about fractions doesn't cover those.
+- Which of two call numbers comes first, apart from the rule about fractions. That rule's proof
+  doesn't cover authors' marks, such as S54m, or a number that touches a second prefix, as in
+  REF q641.5.
 - Which of two authors or titles comes first, and which count as the same.
 - That a shelf's first title is refused unless a book has its author.
 - What the end of a range takes in, and that valid ranges are accepted.
 - For a missed decimal point, which books are compared, and which of two seems smaller.
 - Which call numbers count as being in one collection, and that the earlier side of a gap is listed
   just ahead of the later.
-- That a slip's shelf is the one for the book where it stops, or for the misread call number with
-  the book's own author and title.
+- That a misread book is placed by the misread call number and its own author and title, which
+  decides both its shelf and "look here". Also that a missed decimal point leads to the shelf of the
+  book where the shelver stops.
 - Searching, moving about, and the screens: that each shows the right list or place, how much of
   a shelf's name is listed, how wide a spine is, and painting it.
 
