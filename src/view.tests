@@ -384,8 +384,10 @@ fn with_gaps() -> Library { library_in(gap_holdings, gap_shelves) }
 
 // Every row of the list to check, for the first book that a search finds.
 fn list_to_check(library: Library, query: Str) -> List<Text> {
-  rows = rows_after(library, "/{query}\r\r")[4..]
-  rows[..rows.find_where(row => row.contains("─")) else panic("a line ends the list")]
+  rows = rows_after(library, "/{query}\r\r")
+  if rows.has("No single slip leads to another shelf.") { return [] }
+  listed = rows[4..]
+  listed[..listed.find_where(row => row.contains("─")) else panic("a line ends the list")]
 }
 
 const runes_list: List<Text> = [
@@ -457,6 +459,91 @@ test "a row for a gap has its book's label as it was written" {
   library = library_in(gap_holdings.replace("430 ORR", `"430,5 Orr"`), gap_shelves)
   expect list_to_check(library, "runes")[1]
     == "B Overlooked prefix read as 429 FOX, before 430,5 Orr"
+}
+
+// These novels have no prefix.
+const surname_holdings = """
+  call number,title,author,status
+  ADAMS D,Mostly Harmless,Douglas Adams,in
+  ADDISON K,The Goblin Emperor,Katherine Addison,in
+  AGEE J,Morning Watch,James Agee,in
+  CHRISTIE A,Curtain,Agatha Christie,in
+  DAHL R,Matilda,Roald Dahl,in
+  """
+
+test "a surname at the end of a range keeps its swapped letters" {
+  shelves = "shelf,first,last\nF1,ADAMS D,ADDISON K\nF2,AGEE J,CHRISTIE A\nF3,DAHL R,Z"
+  library = library_in(surname_holdings, shelves)
+  expect list_to_check(library, "matilda") == [
+    "F1 Swapped letters read as ADHL R, after ADDISON K",
+    "F2 Swapped letters read as ADHL R, before AGEE J",
+  ]
+  expect list_to_check(library, "curtain")
+    == ["F3 Swapped letters read as CRHISTIE A, before DAHL R"]
+}
+
+test "a surname at the start of a range isn't an overlooked prefix" {
+  library = library_in(surname_holdings, "shelf,first,last\nF1,A,B\nF2,CHRISTIE A,D\nF3,E,Z")
+  expect list_to_check(library, "curtain") == ["F3 Swapped letters read as HCRISTIE A"]
+}
+
+const series_holdings = """
+  call number,title,author,status
+  FIC DOY,The Commitments,Roddy Doyle,in
+  FIC NOV,Uprooted,Naomi Novik,in
+  FIC ODA v.1,One Piece 1,Eiichiro Oda,in
+  FIC ODA v.60,One Piece 60,Eiichiro Oda,in
+  FIC ORW,Animal Farm,George Orwell,in
+  """
+
+const series_shelves = """
+  shelf,first,last
+  F1,FIC DOY,FIC NOV
+  F2,FIC ODA v.1,FIC ODA v.60
+  F3,FIC ORW,FIC Z
+  """
+
+test "an author who fills a shelf is in the same collection as the other novels" {
+  library = library_in(series_holdings, series_shelves)
+  expect list_to_check(library, "piece 60")
+    == ["F1 Swapped letters read as FIC OAD V 60, after FIC NOV"]
+  expect list_to_check(library, "commitments") == [
+    "F2 Swapped letters read as FIC ODY, after FIC ODA v.60",
+    "F3 Swapped letters read as FIC ODY, before FIC ORW",
+  ]
+}
+
+test "swapped letters don't turn an author into a prefix" {
+  library = library_in(
+    "{series_holdings}\nFIC DOA v.99,Saga,Ann Doane,in",
+    series_shelves.replace("FIC DOY", "FIC D"),
+  )
+  expect list_to_check(library, "saga") == [
+    "F2 Swapped letters read as FIC ODA V 99, after FIC ODA v.60",
+    "F3 Swapped letters read as FIC ODA V 99, before FIC ORW",
+  ]
+}
+
+test "an author who's spelled like a collection is still the author" {
+  holdings = """
+    call number,title,author,status
+    FIC HOR c.2,About a Boy,Nick Hornby,in
+    FIC HOR 2005,A Long Way Down,Nick Hornby,in
+    HOR HOR,Scared,Anthony Horowitz,in
+    """
+  shelves = """
+    shelf,first,last
+    F1,FIC A,FIC G
+    F2,FIC H,FIC N
+    F3,FIC O,FIC Z
+    H1,HOR A,HOR M
+    H2,HOR N,HOR Z
+    """
+  library = library_in(holdings, shelves)
+  expect list_to_check(library, "about")
+    == ["H1 Overlooked prefix read as HOR C 2", "F3 Swapped letters read as FIC OHR C 2"]
+  expect list_to_check(library, "long") == ["F3 Swapped letters read as FIC OHR 2005"]
+  expect list_to_check(library, "scared") == ["H2 Swapped letters read as HOR OHR"]
 }
 
 test "a spreadsheet's decimal commas are read as points, and shown as they were written" {
