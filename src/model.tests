@@ -282,7 +282,7 @@ fn after_slip(kind: Kind, sought: Copy, copies: [Copy]) -> List<Copy> {
   found.filter(label => label != own).map(label => Copy { ..sought, label })
 }
 
-fn swapped(text: Str, at: Size) -> Text {
+pub fn swapped(text: Str, at: Size) -> Text {
   "{text[..at - 1]}{text[at..at + 1]}{text[at - 1..at]}{text[at + 1..]}"
 }
 
