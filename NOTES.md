@@ -23,6 +23,8 @@
    list to check.
 10. If one misreading leaves a book in a gap, I'm shown where in that collection the shelver would
     have put it down.
+11. In a label with no Dewey number, the word that names the author is never called an overlooked
+    prefix, however I write my ranges.
 
 ## Other rules
 - Call numbers are read as Dewey, beside ones that are made of words, such as `FIC AUSTEN`.
@@ -62,8 +64,8 @@
   own, or is listed already, the side adds nothing. A missed decimal point that stops at a book with
   no shelf isn't suggested.
 - Two call numbers are in one collection if they have the same prefixes, and both or neither have a
-  Dewey number. A misread one is split up like any other label. Any number straight after the
-  prefixes counts here, so `J 92 LINCOLN` is in the collection of `J 641.5`.
+  Dewey number. Any number straight after the prefixes counts here, so `J 92 LINCOLN` is in the
+  collection of `J 641.5`.
 - A shelf may start at or after another's last call number, even inside what that takes in. Ranges
   that overlap further, run backward, start alike or share a name are refused. Shelves start alike
   if their first call numbers, authors and titles all stand together, however they're spelled.
@@ -79,12 +81,10 @@
 - A shelf's spines are its own books alone, so those on both sides of an inner shelf stand together.
   Browsing stays in call number order, so the outer shelf comes up twice, and Left and Right stop
   at each change of shelf.
-- The words before a Dewey number are prefixes. Without one, the shelves decide: a word is a prefix
-  if the first or last call number of a range starts with it, or if both ends of a range go on from
-  it, as `J E A` and `J E Z` do from `J E`. The next word is the author.
 - A number with three digits before any point is a Dewey number, unless it follows `v` or `vol`, or
-  it's a whole number that ends a label after a prefix and an author. So `FIC ODA no.100` is a
-  novel, but the 100 in `FIC ODA no.100 c.2` is taken for Dewey.
+  it's a whole number that ends a label after a prefix and an author, or after several words of
+  which one names the author. So `FIC ODA no.100` and Oda's `ODA no.100` are novels, but the 100 in
+  `ODA 100` or `FIC ODA no.100 c.2` is taken for Dewey.
 - A missed decimal point is tried in both of its readings, as two slips: the digits after the point
   are taken for a whole number, or they're ignored. The first leads to the shelf of the very book at
   which it stops, and "look here" is beside that book.

@@ -78,6 +78,24 @@ the shelf ahead of all of James Patterson.
 
 A book whose call number is misread keeps its own author and title, and those choose its shelf.
 
+## Which words are prefixes
+The words before a Dewey number are prefixes. In a label with no Dewey number:
+
+- A book's surname is the first word that its author is filed under: Dahl, for `Roald Dahl`. A word
+  of its label **names the author** if it's the whole surname, or its first three or more letters,
+  ignoring case, accents and apostrophes. If several words do, it's the last.
+- That word isn't a prefix, and nor is any word after it.
+- For the words before it, and in a label with no such word, the shelves decide. From the left, a
+  word is a prefix if a range's first or last call number starts with it, or if both ends of a range
+  go on from it, as `J E A` and `J E Z` do from `J E`. The last word isn't one.
+- Letters are swapped in the first word that isn't a prefix.
+- A misread label is split up in the same way, with the book's own author, except that swapped
+  letters never change its prefixes.
+
+**This can still guess wrong,** as for a blank author or a label of two letters. If a range starts
+at `DA R`, then Dahl's `DA` is taken for a prefix, and his list to check is wrong. Fill in the
+author, and use at least three letters of the surname.
+
 ## A slip that falls between two shelves
 If no range covers a misread call number, the shelver still puts the book down, at the end of one
 shelf or the start of the next. So the list has the shelf of the nearest other book on each side. If
@@ -117,8 +135,7 @@ The proofs start from call numbers, authors and titles that have been read, and 
 screen is painted. They don't rule out a crash.
 
 They also take on trust which words of a label are prefixes, and which is the author. The slips and
-the collections depend on that, and it's only tested. It can go wrong, as on a shelf from
-`FIC ODA v.1` to `FIC ODA v.60`, and then the list to check is wrong too. REVIEWS.md has the cases.
+the collections depend on that, and it's only tested.
 
 **Order and shelves**
 - Of two call numbers that agree up to a decimal point, the one with the smaller fraction stands

@@ -1,33 +1,51 @@
-// Which collection a call number is in.
-import ./call_number { CallNumber }
+// Which collection a book is in, by its own label or a misread one.
+import unicode
+import ./call_number { Part }
+import ./filing { Position }
 import ./shelves { Shelves }
 
-// They have the same prefixes, and either both have a Dewey number or neither has.
-pub fn are_same(a: CallNumber, b: CallNumber, shelves: Shelves) -> Bool {
-  (a_size, b_size) = (prefix_size(a, shelves), prefix_size(b, shelves))
-  a.parts[..a_size] == b.parts[..b_size]
-    and a.parts[a_size].is_number() == b.parts[b_size].is_number()
+// The fewest letters that can stand for a longer surname.
+const shortest_abbreviation = 3
+
+// `has_number` is whether a number comes straight after the prefixes, as in J 641.5.
+pub data Collection { prefixes: List<Part>, has_number: Bool }
+
+pub fn of(position: Position, shelves: Shelves) -> Collection {
+  (parts, size) = (position.call.parts, prefix_size(position, shelves))
+  Collection { prefixes: parts[..size], has_number: parts[size].is_number() }
 }
 
-// How many words name the collection. That's all those before a Dewey number. Without one, only the
-// shelves can tell the collection in "J FIC DAHL" from the author in "FIC LE GUIN".
-pub fn prefix_size(call: call_number.CallNumber, shelves: shelves.Shelves) -> Size {
-  claim result < call.parts.size
-  claim every part in call.parts[..result] { not part.is_number() }
+// How many words name the collection. That's all those before a Dewey number. Without one, they
+// stop short of the word that names the author. Ahead of that, only the shelves can tell the
+// collection in "J FIC DAHL" from the start of the name in "FIC LE GUIN".
+fn prefix_size(position: Position, shelves: Shelves) -> Size {
+  claim result < position.call.parts.size
+  claim every part in position.call.parts[..result] { not part.is_number() }
 
+  call = position.call
   last = call.parts.size - 1
+  author_at = find_author(position)
   if call.parts.find_where(part => part.is_number()) is some(at) and is_dewey(call.words(), at) {
-    // Only the shelves can tell the volume in "FIC ODA 100" from the class in "J REF 100".
+    // The label alone can't tell the volume in "FIC ODA 100" from the class in "J REF 100".
     may_be_volume = at == last and at >= 2 and call.parts[at].fraction.is_empty()
-    if not (may_be_volume and shelves.has_prefix(call.parts[0].letters)) { return at }
+    may_have_author = author_at is not none or shelves.has_prefix(call.parts[0].letters)
+    if not (may_be_volume and may_have_author) { return at }
   }
 
   for at, part in call.parts[..last] {
     is_prefix = shelves.has_prefix(part.letters) or shelves.has_collection(call.parts[..at + 1])
-    if part.is_number() or not is_prefix { return at }
+    if at == author_at or part.is_number() or not is_prefix { return at }
   }
 
   last
+}
+
+// The last word of the label that's the author's whole surname, or enough of its start.
+fn find_author(position: Position) -> Size? {
+  surname = unicode.upper(position.rank.surname())
+  position.call.words().find_last_where(word => {
+    word == surname or (word.char_count() >= shortest_abbreviation and surname.starts_with(word))
+  })
 }
 
 // A number is a volume or a year unless it comes first, or has three digits and doesn't follow V.

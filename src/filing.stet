@@ -30,6 +30,9 @@ pub fn Rank.of(author: Str, title: Str) -> Rank {
 // The same for all of an author's books, however the name is written.
 pub fn Rank.author(self) -> Str { @key.cut('\x00').0 }
 
+// The first word that the author is filed under, which is empty for a blank author.
+pub fn Rank.surname(self) -> Str { @author().cut(' ').0 }
+
 // Where a book stands, or a shelf starts.
 pub data Position { call: read CallNumber, rank: read Rank }
 

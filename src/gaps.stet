@@ -1,6 +1,6 @@
 // Where a shelver puts a book down when no range covers the call number that they read.
 import ./call_number { CallNumber }
-import ./collections
+import ./collections { Collection }
 import ./library { BookId, Library }
 
 pub table Side | word: Str {
@@ -11,16 +11,23 @@ pub table Side | word: Str {
 // The place just after the last book ahead of a gap, or just before the first one beyond it.
 pub data Edge { side: Side, book: BookId }
 
-// The edges of the gap that `call` is in, where the book `sought` could have been put.
-pub fn edges(library: Library, call: CallNumber, sought: BookId) -> List<Edge> {
-  claim every edge: Edge { result.has(edge) == is_edge(edge, library, call, sought) }
+// The edges of the gap that `call` is in, where the book `sought` could have been put by a shelver
+// who took it to be in `collection`.
+pub fn edges(
+  library: Library,
+  call: CallNumber,
+  collection: Collection,
+  sought: BookId,
+) -> List<Edge> {
+  claim every edge: Edge {
+    result.has(edge) == is_edge(edge, library, call, collection, sought)
+  }
 
   // The earlier one comes first.
   claim result.size <= 2
   claim if result.size == 2 { result[0].side is :after and result[1].side is :before }
 
-  nearest(library, call, sought)
-    .filter(edge => collections.are_same(library.books[edge.book].call, call, library.shelves))
+  nearest(library, call, sought).filter(edge => library.collection_of(edge.book) == collection)
 }
 
 fn nearest(library: Library, call: CallNumber, sought: BookId) -> List<Edge> {
@@ -58,9 +65,14 @@ fn nearest(library: Library, call: CallNumber, sought: BookId) -> List<Edge> {
 }
 
 // A side counts only if its book is in the same collection.
-pub spec fn is_edge(edge: Edge, library: Library, call: CallNumber, sought: BookId) -> Bool {
-  is_nearest(edge, library, call, sought)
-    and collections.are_same(library.books[edge.book].call, call, library.shelves)
+pub spec fn is_edge(
+  edge: Edge,
+  library: Library,
+  call: CallNumber,
+  collection: Collection,
+  sought: BookId,
+) -> Bool {
+  is_nearest(edge, library, call, sought) and library.collection_of(edge.book) == collection
 }
 
 // Its book is the nearest on that side that the shelver would see.

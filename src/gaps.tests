@@ -1,10 +1,17 @@
+import ./filing { Position }
 import ./helpers { library_of }
+
+fn edges_after(library: Library, misread: Str, sought: BookId) -> List<Edge> {
+  call = helpers.call(misread)
+  position = Position { call, rank: library.books[sought].rank }
+  edges(library, call, collections.of(position, library.shelves), sought)
+}
 
 // The edges of the gap at `misread`, when the first of these books is the one that's sought.
 fn edges_at(misread: Str, labels: [Str]) -> List<Text> {
   library = library_of(labels, ["400-419", "420-425", "430-439", "490-499", "FIC A-FIC M"])
   sought = library.books.find_where(book => book.title == labels[0]) else panic("it's in the list")
-  edges(library, helpers.call(misread), sought)
+  edges_after(library, misread, sought)
     .map(edge => "{edge.side.word} {library.books[edge.book].title}")
 }
 
@@ -39,5 +46,5 @@ test "a side counts only if its book is in the same collection" {
 
 test "another collection isn't passed over" {
   library = library_of(["HILL", "ADAMS", "FIC LEE", "SMITH"], ["A-D", "FIC A-FIC Z", "S-Z"])
-  expect edges(library, helpers.call("IHLL"), 2) == [Edge { side: :before, book: 3 }]
+  expect edges_after(library, "IHLL", 2) == [Edge { side: :before, book: 3 }]
 }

@@ -1,5 +1,6 @@
 // The holdings in the order that they stand, and the shelf that each belongs on.
 import ./call_number { CallNumber }
+import ./collections { Collection }
 import ./filing { Position, Rank }
 import ./shelves { Shelves }
 
@@ -93,6 +94,10 @@ fn shelved_of(books: [Book], homes: [Size?]) -> List<BookId> {
   }
 
   ids
+}
+
+pub fn Library.collection_of(self, id: BookId) -> Collection {
+  collections.of(@books[id].position(), @shelves)
 }
 
 // The books that should be standing on the shelves now, in order.

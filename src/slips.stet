@@ -1,6 +1,6 @@
 // The slips that a shelver could make with one book, and how each would have them file it.
 import ./call_number { CallNumber }
-import ./collections
+import ./collections { Collection }
 import ./filing { Position }
 import ./library { Book, BookId, Library }
 import ./misreadings { Spelling }
@@ -34,6 +34,13 @@ pub fn Slip.position_of(self, book: Book) -> Position {
   Position { call: @filed_as, rank: book.rank }
 }
 
+// The collection that the book `id` is taken to be in. Swapped letters never change its prefixes,
+// even if they happen to spell one.
+pub fn Slip.collection(self, library: Library, id: BookId) -> Collection {
+  if @kind is :swapped_letters { return library.collection_of(id) }
+  collections.of(@position_of(library.books[id]), library.shelves)
+}
+
 // A wrong spelling of the word at position `at` in a call number. It's empty if it was overlooked.
 data Misreading { kind: Kind, at: Size, word: Spelling }
 
@@ -55,8 +62,8 @@ pub spec fn has_no_absent_neighbor(slip: Slip, books: [Book]) -> Bool {
 pub fn for_book(library: Library, id: BookId) -> List<Slip> {
   spec own = library.books[id].call
   spec own_words = own.words()
-  spec prefixes = collections.prefix_size(own, library.shelves)
-  spec is_numbered = own.parts[prefixes].is_number()
+  spec prefixes = library.collection_of(id).prefixes.size
+  spec is_numbered = library.collection_of(id).has_number
   claim are_likeliest_first(result)
 
   // Each slip is the book's own call number with one word misread in the way that it names, or a
@@ -77,8 +84,8 @@ pub fn for_book(library: Library, id: BookId) -> List<Slip> {
 
   call = library.books[id].call
   words = call.words()
-  start = collections.prefix_size(call, library.shelves)
-  has_number = call.parts[start].is_number()
+  collection = library.collection_of(id)
+  (start, has_number) = (collection.prefixes.size, collection.has_number)
   var slips = all_misreadings(words, start, has_number).filter_map(found => apply(found, words))
   if has_number { slips += missed_points(library.books, call, start) }
   other_parts(library, id) + slips.sorted_by(slip => Int(slip.kind))

@@ -17,7 +17,7 @@ spec fn leads_there(found: Suggestion, library: Library, id: BookId) -> Bool {
 spec fn is_put_down_at(edge: Edge, slip: Slip, library: Library, id: BookId) -> Bool {
   slip.neighbor is none
     and library.shelves.all.all(shelf => not shelf.covers(slip.filed_as))
-    and gaps.is_edge(edge, library, slip.filed_as, id)
+    and gaps.is_edge(edge, library, slip.filed_as, slip.collection(library, id), id)
 }
 
 // Returns the likeliest first.
@@ -162,7 +162,7 @@ fn places_after(slip: Slip, library: Library, id: BookId) -> List<Suggestion> {
 
   if slip.shelf(library, id) is some(shelf) { return [Suggestion { shelf, slip }] }
   if slip.neighbor is not none { return [] }
-  gaps.edges(library, slip.filed_as, id).map(edge => Suggestion {
+  gaps.edges(library, slip.filed_as, slip.collection(library, id), id).map(edge => Suggestion {
     shelf: library.homes[edge.book] else panic("a book at an edge has a shelf"),
     slip,
     edge,
