@@ -546,6 +546,30 @@ test "an author who's spelled like a collection is still the author" {
   expect list_to_check(library, "scared") == ["H2 Swapped letters read as HOR OHR"]
 }
 
+const picture_holdings = """
+  call number,title,author,status
+  E,The Gruffalo,Julia Donaldson,in
+  FIC ADA,Watership Down,Richard Adams,in
+  FIC DAH,Matilda,Roald Dahl,in
+  """
+
+const picture_shelves = "shelf,first,last\nPictures,E,E\nF1,FIC A,FIC C\nF2,FIC D,FIC Z"
+
+test "a novel that loses its prefix isn't put beside a label that's only a prefix" {
+  holdings = picture_holdings.replace("Julia Donaldson", each("Julia Donaldson", "P. D. Eastman"))
+  expect list_to_check(library_in(holdings, picture_shelves), "matilda")
+    == ["F1 Swapped letters read as FIC ADH"]
+}
+
+test "a label that's only a prefix doesn't have its letters swapped" {
+  library = library_in(
+    "{picture_holdings}\nDVD,Jaws,Steven Spielberg,in",
+    "{picture_shelves}\nFilms,DVD,DVD",
+  )
+  expect list_to_check(library, "jaws") == []
+  expect list_to_check(library, "matilda") == ["F1 Swapped letters read as FIC ADH"]
+}
+
 test "a spreadsheet's decimal commas are read as points, and shown as they were written" {
   holdings = """
     call number;title;author;status
