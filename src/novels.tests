@@ -20,6 +20,7 @@ table Writer | written: Str      | surname: Str {
 
 table Section | prefixes: Str {
   plain       | ""
+  easy        | "E"
   fiction     | "FIC"
   horror      | "HOR"
   j_fiction   | "J FIC"
@@ -34,7 +35,17 @@ table Ending | words: Str {
   year       | "2005"
 }
 
-data Novel { section: Section, writer: Writer, is_short: Bool, ending: Ending, starts_shelf: Bool }
+// A label that's only a prefix, and an author whom it doesn't name.
+table Bare | prefix: Str | author: Str {
+  pictures | "E"         | "P. D. Eastman"
+  films    | "DVD"       | ""
+  fiction  | "FIC"       | "Helen Fielding"
+  horror   | "HOR"       | "Horace Walpole"
+}
+
+data Marked { section: Section, writer: Writer, is_short: Bool, ending: Ending }
+type Spine = marked(Marked) | bare(Bare)
+data Novel { spine: Spine, starts_shelf: Bool }
 type Novels = List<Novel> where it.size <= 10
 
 data Label { prefixes: List<Text>, author: Text, ending: Text }
@@ -43,7 +54,7 @@ fn Label.text(self) -> Text {
   (@prefixes + [@author, @ending]).filter(word => not word.is_empty()).join(" ")
 }
 
-fn Novel.label(self) -> Label {
+fn Marked.label(self) -> Label {
   Label {
     prefixes: @section.prefixes.words().map(word => "{word}"),
     author: if @is_short { @writer.surname.first_bytes(3) } else { @writer.surname },
@@ -51,8 +62,24 @@ fn Novel.label(self) -> Label {
   }
 }
 
+fn Novel.label(self) -> Label {
+  match @spine {
+    :marked(marked) => marked.label()
+    :bare(bare) => Label { prefixes: [bare.prefix], author: "", ending: "" }
+  }
+}
+
+fn Novel.author(self) -> Text {
+  match @spine {
+    :marked(marked) => marked.writer.written
+    :bare(bare) => bare.author
+  }
+}
+
 // Likeliest first.
 fn Label.misreadings(self) -> List<(Kind, Label)> {
+  if @author.is_empty() { return [] }
+
   var found = List<(Kind, Label)>()
   for at in 0..@prefixes.size {
     prefixes = @prefixes[..at] + @prefixes[at + 1..]
@@ -67,7 +94,7 @@ fn Label.misreadings(self) -> List<(Kind, Label)> {
 }
 
 // A shelf starts at each of these too, so that the shelves know every prefix.
-const last_shelves: [Str; 3] = ["FIC ZZ", "HOR ZZ", "J ZZ"]
+const last_shelves: [Str; 5] = ["DVD ZZ", "E ZZ", "FIC ZZ", "HOR ZZ", "J ZZ"]
 
 // Each book's title is its position in `novels`.
 fn library_of(novels: [Novel]) -> Library {
@@ -85,7 +112,7 @@ fn library_of(novels: [Novel]) -> Library {
   ranges = ends.map(((first, last)) => "{first}-{last}")
   var books = List<Book>()
   for at, novel in novels {
-    books.push(Book(call(novel.label().text()), "{at}", novel.writer.written, :checked_in))
+    books.push(Book(call(novel.label().text()), "{at}", novel.author(), :checked_in))
   }
 
   Library.new(books, helpers.shelves_of(ranges.map(range => range[..])))
