@@ -87,14 +87,18 @@ The words before a Dewey number are prefixes. In a label with no Dewey number:
 - That word isn't a prefix, and nor is any word after it.
 - For the words before it, and in a label with no such word, the shelves decide. From the left, a
   word is a prefix if a range's first or last call number starts with it, or if both ends of a range
-  go on from it, as `J E A` and `J E Z` do from `J E`. The last word isn't one.
+  go on from it, as `J E A` and `J E Z` do from `J E`. The last of several words isn't one.
+- A label of one word that doesn't name the author, such as `E` or `DVD`, is a **prefix alone** if a
+  range's first or last call number starts with that word. It's in that prefix's collection, and has
+  no slip but reading only the label.
 - Letters are swapped in the first word that isn't a prefix.
 - A misread label is split up in the same way, with the book's own author, except that swapped
   letters never change its prefixes.
 
 **This can still guess wrong,** as for a blank author or a label of two letters. If a range starts
 at `DA R`, then Dahl's `DA` is taken for a prefix, and his list to check is wrong. Fill in the
-author, and use at least three letters of the surname.
+author, and use at least three letters of the surname. A label that's just `FIC` is taken for the
+author if the book is by Ficino, so write `FIC FIC`.
 
 ## A slip that falls between two shelves
 If no range covers a misread call number, the shelver still puts the book down, at the end of one

@@ -12,14 +12,14 @@ pub data Collection { prefixes: List<Part>, has_number: Bool }
 
 pub fn of(position: Position, shelves: Shelves) -> Collection {
   (parts, size) = (position.call.parts, prefix_size(position, shelves))
-  Collection { prefixes: parts[..size], has_number: parts[size].is_number() }
+  Collection { prefixes: parts[..size], has_number: size < parts.size and parts[size].is_number() }
 }
 
 // How many words name the collection. That's all those before a Dewey number. Without one, they
 // stop short of the word that names the author. Ahead of that, only the shelves can tell the
 // collection in "J FIC DAHL" from the start of the name in "FIC LE GUIN".
 fn prefix_size(position: Position, shelves: Shelves) -> Size {
-  claim result < position.call.parts.size
+  claim result < position.call.parts.size or result == 1  // One word may be a prefix alone.
   claim every part in position.call.parts[..result] { not part.is_number() }
 
   call = position.call
@@ -31,6 +31,8 @@ fn prefix_size(position: Position, shelves: Shelves) -> Size {
     may_have_author = author_at is not none or shelves.has_prefix(call.parts[0].letters)
     if not (may_be_volume and may_have_author) { return at }
   }
+
+  if last == 0 and author_at is none and shelves.has_prefix(call.parts[0].letters) { return 1 }
 
   for at, part in call.parts[..last] {
     is_prefix = shelves.has_prefix(part.letters) or shelves.has_collection(call.parts[..at + 1])

@@ -70,6 +70,13 @@ test prefixes_of {
   "ODA no.100", "Eiichiro Oda"       => ""
 }
 
+test "one word is a prefix alone if a range starts with it, and it doesn't name the author" {
+  expect collection_of("FIC", each("Roald Dahl", "")) == collection_of("FIC DAH", "Roald Dahl")
+  expect collection_of("J") != collection_of("J 641.5")
+  expect prefixes_of("FIC", "Marsilio Ficino") == ""
+  expect prefixes_of(each("E", "DVD", "FI", "641"), "") == ""
+}
+
 test "the words before a Dewey number are prefixes, even if one names the author" {
   expect prefixes_of(each("REF 031", "REF 031.5", "REF 031 REF"), "Ann Refson") == "REF"
   expect prefixes_of(each("J REF 031.5", "J REF 031 WOR"), "Ann Refson") == "J REF"

@@ -64,13 +64,14 @@ pub fn for_book(library: Library, id: BookId) -> List<Slip> {
   spec own_words = own.words()
   spec prefixes = library.collection_of(id).prefixes.size
   spec is_numbered = library.collection_of(id).has_number
+  spec is_prefix_alone = prefixes == own.parts.size
   claim are_likeliest_first(result)
 
   // Each slip is the book's own call number with one word misread in the way that it names, or a
   // missed decimal point, or another shelf's part of the call number. None is left out.
   claim every slip: Slip {
     result.has(slip)
-      == ((any misreading: Misreading {
+      == ((not is_prefix_alone and any misreading: Misreading {
         is_one_slip(misreading, own_words, prefixes, is_numbered)
           and apply(misreading, own_words) == slip
       })
@@ -86,6 +87,8 @@ pub fn for_book(library: Library, id: BookId) -> List<Slip> {
   words = call.words()
   collection = library.collection_of(id)
   (start, has_number) = (collection.prefixes.size, collection.has_number)
+  if start == call.parts.size { return other_parts(library, id) }  // It's a prefix alone.
+
   var slips = all_misreadings(words, start, has_number).filter_map(found => apply(found, words))
   if has_number { slips += missed_points(library.books, call, start) }
   other_parts(library, id) + slips.sorted_by(slip => Int(slip.kind))

@@ -487,6 +487,16 @@ test "a surname at the start of a range isn't an overlooked prefix" {
   expect list_to_check(library, "curtain") == ["F3 Swapped letters read as HCRISTIE A"]
 }
 
+test "a novel that loses its prefix is put beside a surname that starts a range" {
+  holdings = """
+    call number,title,author,status
+    HOR ODA R,Monsters,Eiichiro Oda,in
+    LE R,The Boat,Nam Le,in
+    """
+  library = library_in(holdings, "shelf,first,last\nH,HOR A,HOR Z\nF,LE R,LE R")
+  expect list_to_check(library, "monsters") == ["F Overlooked prefix read as ODA R, after LE R"]
+}
+
 const series_holdings = """
   call number,title,author,status
   FIC DOY,The Commitments,Roddy Doyle,in
@@ -568,6 +578,19 @@ test "a label that's only a prefix doesn't have its letters swapped" {
   )
   expect list_to_check(library, "jaws") == []
   expect list_to_check(library, "matilda") == ["F1 Swapped letters read as FIC ADH"]
+}
+
+test "two labels that are only prefixes don't lead to each other" {
+  library = library_of(["FIC", "HOR"], ["FIC-FIC", "HOR-HOR"])
+  expect list_to_check(library, each("fic", "hor")) == []
+}
+
+test "a label that's only a prefix still leads to its other shelves" {
+  library = library_in(
+    "{picture_holdings}\nE,Wild Things,Maurice Sendak,in",
+    "shelf,first,last,first author\nP1,E,E,\nP2,E,E,Maurice Sendak",
+  )
+  expect list_to_check(library, "gruffalo") == ["P2 Read only the label anywhere among E"]
 }
 
 test "a spreadsheet's decimal commas are read as points, and shown as they were written" {
