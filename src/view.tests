@@ -89,6 +89,20 @@ test "giving up a search returns to the book where browsing was" {
   expect selected_in(library, "{down}{down}/{escape}/zzz{escape}/two{escape}").ends_with("Two")
 }
 
+// What a terminal sends for a paste.
+fn pasted(text: Str) -> Text { "\x1b[200~{text}\x1b[201~" }
+
+test "a pasted tab counts as a space" {
+  text = each("Matilda\tRoald Dahl", "Matilda\t")
+  expect rows_after(sample_library(), "/{pasted(text)}")[1] == "1 book found"
+}
+
+test "a pasted tab alone is a blank search" {
+  keys = "{right}{down}/{pasted("\t")}"
+  expect rows_after(sample_library(), keys) == rows_after(sample_library(), "/ ")
+  expect selected_after("{keys}{down}{escape}") == selected_after("{right}{down}")
+}
+
 table Move       | keys: Str {
   next_book      | down
   next_shelf     | right
