@@ -103,6 +103,38 @@ test "a pasted tab alone is a blank search" {
   expect selected_after("{keys}{down}{escape}") == selected_after("{right}{down}")
 }
 
+table Blank      | text: Str {
+  space          | " "
+  tab            | "\t"
+  line_break     | "\n"
+  no_break_space | "\u{a0}"
+  wide_space     | "\u{3000}"
+  line_separator | "\u{2028}"
+}
+
+type SearchWord = the | james | patterson | cook | matilda | dahl | e
+type Piece = word(SearchWord) | blank(Blank)
+
+fn found_after(keys: Str) -> List<BookId> {
+  var app = App.new(sample_library()), session = ui.Session.new((80, 24))
+  press(edit session, edit app, "/{keys}")
+  app.listed[..]
+}
+
+test "a search finds the same books with any pasted blanks as with typed spaces" (
+  pieces: List<Piece>,
+) {
+  var typed = "", copied = ""
+  for piece in pieces.first_items(6) {
+    match piece {
+      :word(word) => (typed, copied) = (typed + word.name, copied + word.name)
+      :blank(blank) => (typed, copied) = (typed + " ", copied + blank.text)
+    }
+  }
+
+  expect found_after(pasted(copied)) == found_after(typed)
+}
+
 table Move       | keys: Str {
   next_book      | down
   next_shelf     | right
