@@ -25,6 +25,7 @@
     have put it down.
 11. In a label with no Dewey number, the word that names the author is never called an overlooked
     prefix, however I write my ranges.
+12. A search finds the same books whether its words are parted by spaces or by pasted tabs.
 
 ## Other rules
 - Call numbers are read as Dewey, beside ones that are made of words, such as `FIC AUSTEN`.
@@ -53,7 +54,7 @@
 - Browsing lists only the books that are in. A search finds them all and shows their status, and one
   that isn't in is drawn as an outline when it's opened. A book that's away isn't a landmark either.
 - A search needs every word to be somewhere in the title or the author, and ignores case, accents
-  and apostrophes.
+  and apostrophes. A pasted tab, or any other blank, counts as a space.
 - Esc leaves a search for the place where the selected book stands. If the search is blank or has
   found nothing, it returns to the book where browsing was. Blank means empty or only spaces, even
   if another book has been selected in its list.

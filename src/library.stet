@@ -1,4 +1,5 @@
 // The holdings in the order that they stand, and the shelf that each belongs on.
+import unicode
 import ./call_number { CallNumber }
 import ./collections { Collection }
 import ./filing { Position, Rank }
@@ -127,7 +128,7 @@ pub fn Library.standing(self) -> List<BookId> {
 // The books that have every word of the query in their title or author, whether or not they're in.
 pub fn Library.search(self, query: Str) -> List<BookId> {
   folded = filing.folded(query)
-  words = folded.split_in(word_breaks).filter(word => not word.is_empty())
+  words = unicode.split_where(folded, is_word_break).filter(word => not word.is_empty())
   var ids = List<BookId>()
   for id, text in @search_texts {
     if words.all(word => text.contains(word)) { ids.push(id) }
@@ -136,4 +137,4 @@ pub fn Library.search(self, query: Str) -> List<BookId> {
   ids
 }
 
-const word_breaks = ascii_set(" ,.:;-")
+fn is_word_break(char: Char) -> Bool { char.is_space() or char is ',' | '.' | ':' | ';' | '-' }

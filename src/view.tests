@@ -92,8 +92,8 @@ test "giving up a search returns to the book where browsing was" {
 // What a terminal sends for a paste.
 fn pasted(text: Str) -> Text { "\x1b[200~{text}\x1b[201~" }
 
-test "a pasted tab counts as a space" {
-  text = each("Matilda\tRoald Dahl", "Matilda\t")
+test "a pasted tab or line separator counts as a space" {
+  text = each("Matilda\tRoald Dahl", "Matilda\t", "Matilda\u{2028}")
   expect rows_after(sample_library(), "/{pasted(text)}")[1] == "1 book found"
 }
 
