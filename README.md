@@ -138,8 +138,8 @@ such rows.
 The proofs start from call numbers, authors and titles that have been read, and end just before the
 screen is painted. They don't rule out a crash.
 
-They also take on trust which words of a label are prefixes, and which is the author. The slips and
-the collections depend on that, and it's only tested.
+The slips and the collections depend on which words of a label are prefixes. Only the three rules
+under "Prefixes" are proved of that, and the rest is taken on trust.
 
 **Order and shelves**
 - Of two call numbers that agree up to a decimal point, the one with the smaller fraction stands
@@ -166,6 +166,14 @@ the collections depend on that, and it's only tested.
 - The spines are laid out side by side, with the sought book between its nearest landmarks and none
   skipped. A side stops early only if the next spine doesn't fit.
 
+**Prefixes**
+- In a label with no Dewey number, neither the word that names the author nor any after it is a
+  prefix, or is called an overlooked one, however the ranges are written. Finding that word, and
+  telling a Dewey number from a volume, are only tested.
+- A label is a prefix alone just if it's one word that doesn't name the author, and a range's first
+  or last call number starts with it. It has no slip but reading only the label.
+- After swapped letters, a book still counts as being in its own collection.
+
 **Slips**
 - A book's slips are all those in the table above, and no others. Apart from reading only the label
   and a missed decimal point, each is the book's own label with one word dropped or misread in the
@@ -184,8 +192,10 @@ the collections depend on that, and it's only tested.
 ## What's only tested
 - Reading the files, and the line that's named for a mistake. Generated files check that good rows
   all load, that the first bad one is reported, and that stray quotes don't hide rows.
-- Splitting a label, or a misread one, into its parts, and telling its prefixes from its author.
-  That includes reading a comma as a decimal point.
+- Splitting a label, or a misread one, into its parts. That includes reading a comma as a decimal
+  point.
+- Which word names the author, which number is a Dewey number, and which words the shelves make
+  prefixes in a label of several.
 - Which of two call numbers comes first, apart from the rule about fractions. That rule's proof
   doesn't cover authors' marks, such as S54m, or a number that touches a second prefix, as in
   REF q641.5.
@@ -198,10 +208,12 @@ the collections depend on that, and it's only tested.
 - That a misread book is placed by the misread call number and its own author and title, which
   decides both its shelf and "look here". Also that a missed decimal point leads to the shelf of the
   book where the shelver stops.
-- Searching, moving about, and the screens: that each shows the right list or place, how much of
-  a shelf's name is listed, how wide a spine is, and painting it.
+- Searching, including that a pasted tab counts as a space.
+- Moving about, and the screens: that each shows the right list or place, how much of a shelf's
+  name is listed, how wide a spine is, and painting it.
 
 src/model.tests is a plain library that has its own order, ranges and slips. Generated libraries are
-compared with it, down to the spines that are read back from each screen. test/run.stet runs the
-built program with 400,000 books. Nothing checks that the order of the slips is true of real
-shelvers.
+compared with it, down to the spines that are read back from each screen. src/novels.tests checks
+the lists of generated libraries with no Dewey numbers, whose ranges are written from their books.
+test/run.stet runs the built program with 400,000 books. Nothing checks that the order of the slips
+is true of real shelvers.

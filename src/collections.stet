@@ -1,6 +1,6 @@
 // Which collection a book is in, by its own label or a misread one.
 import unicode
-import ./call_number { Part }
+import ./call_number { CallNumber, Part }
 import ./filing { Position }
 import ./shelves { Shelves }
 
@@ -11,8 +11,35 @@ const shortest_abbreviation = 3
 pub data Collection { prefixes: List<Part>, has_number: Bool }
 
 pub fn of(position: Position, shelves: Shelves) -> Collection {
+  spec call = position.call
+  claim result.prefixes.is_prefix_of(call.parts)
+  claim result.has_number
+    == (call.parts.get(result.prefixes.size) is some(next) and next.is_number())
+
+  // Whatever the ranges, the word that names the author isn't a prefix, and nor is any after it.
+  claim if find_author(position) is some(at) and not has_dewey_number(call) {
+    result.prefixes.size <= at
+  }
+
+  claim (result.prefixes.size == call.parts.size) == is_prefix_alone(position, shelves)
+
   (parts, size) = (position.call.parts, prefix_size(position, shelves))
   Collection { prefixes: parts[..size], has_number: size < parts.size and parts[size].is_number() }
+}
+
+// Its first number is written like a Dewey number, and can't be a volume that ends a novel's label.
+pub spec fn has_dewey_number(call: CallNumber) -> Bool {
+  at = call.parts.find_where(part => part.is_number()) else return false
+  is_dewey(call.words(), at)
+    and (at < 2 or at + 1 < call.parts.size or not call.parts[at].fraction.is_empty())
+}
+
+// The label is one word, which doesn't name the author, and an end of some range starts with it.
+pub spec fn is_prefix_alone(position: Position, shelves: Shelves) -> Bool {
+  [word] = position.call.parts else return false
+  not word.is_number() and find_author(position) is none and any shelf in shelves.all {
+    shelf.first.parts[0].letters == word.letters or shelf.last.parts[0].letters == word.letters
+  }
 }
 
 // How many words name the collection. That's all those before a Dewey number. Without one, they
@@ -43,7 +70,7 @@ fn prefix_size(position: Position, shelves: Shelves) -> Size {
 }
 
 // The last word of the label that's the author's whole surname, or enough of its start.
-fn find_author(position: Position) -> Size? {
+pub fn find_author(position: Position) -> Size? {
   surname = unicode.upper(position.rank.surname())
   position.call.words().find_last_where(word => {
     word == surname or (word.char_count() >= shortest_abbreviation and surname.starts_with(word))

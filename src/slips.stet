@@ -37,6 +37,8 @@ pub fn Slip.position_of(self, book: Book) -> Position {
 // The collection that the book `id` is taken to be in. Swapped letters never change its prefixes,
 // even if they happen to spell one.
 pub fn Slip.collection(self, library: Library, id: BookId) -> Collection {
+  claim if @kind is :swapped_letters { result == library.collection_of(id) }
+
   if @kind is :swapped_letters { return library.collection_of(id) }
   collections.of(@position_of(library.books[id]), library.shelves)
 }
@@ -64,7 +66,7 @@ pub fn for_book(library: Library, id: BookId) -> List<Slip> {
   spec own_words = own.words()
   spec prefixes = library.collection_of(id).prefixes.size
   spec is_numbered = library.collection_of(id).has_number
-  spec is_prefix_alone = prefixes == own.parts.size
+  spec is_prefix_alone = collections.is_prefix_alone(library.books[id].position(), library.shelves)
   claim are_likeliest_first(result)
 
   // Each slip is the book's own call number with one word misread in the way that it names, or a
@@ -79,6 +81,18 @@ pub fn for_book(library: Library, id: BookId) -> List<Slip> {
         or is_other_part(slip, library, id))
   }
 
+  // With no Dewey number, an overlooked prefix is ahead of the word that names the author, however
+  // the ranges are written.
+  claim if collections.find_author(library.books[id].position()) is some(author_at)
+      and not collections.has_dewey_number(own) {
+    every slip in result {
+      if slip.kind is :overlooked_prefix {
+        any dropped: Misreading { dropped.at < author_at and apply(dropped, own_words) == slip }
+      }
+    }
+  }
+
+  claim if is_prefix_alone { result.all(slip => slip.kind is :only_the_label) }
   claim every slip in result { has_no_absent_neighbor(slip, library.books) }
   claim lead_to_every_part(result, library, id)
   claim parts_are_in_order(result, library)
