@@ -1,13 +1,12 @@
 # Notes
 
 ## Open questions
-- **Should a slip into a gap pass over books that aren't in?** The ticket passes over only those with
-  no shelf. But the row names its book as a landmark, which rule 2 forbids for one on loan, and the
-  shelver can't have seen it. So books on loan or away are passed over too, even a whole shelf of
-  them.
-- **Should it look past another collection?** `HILL` may fall between `FIC` and `J` books, while the
-  other books with no prefix stand beyond those. The ticket says that such a side doesn't count, so
-  nothing is listed for it, though rule 10 could be read as asking for more.
+- **Which word has its letters swapped, if the one that names the author comes later?** The ticket
+  only says that it isn't a prefix. So it's still the first word after the prefixes: the LE of
+  `FIC LE GUIN`, even by `Ursula Le Guin`, but also the NEW of `NEW FIC DAH` if no range has NEW.
+- **Is the 100 in Oda's `ODA 100` a Dewey number?** It looks just like `REF 100`, so it still is,
+  and ODA can be called an overlooked prefix there. In `FIC ODA 100` and `ODA no.100` it's a volume,
+  whatever the ranges, since rule 11 would otherwise depend on them.
 
 ## Rules that must always hold
 1. Digits after the decimal point sort as a fraction: 641.5945 stands before 641.6.
@@ -22,7 +21,8 @@
 9. Wherever a book was put back among those with its call number, that shelf is its own or is on my
    list to check.
 10. If one misreading leaves a book in a gap, I'm shown where in that collection the shelver would
-    have put it down.
+    have put it down. That passes over books that are on loan or away, but never looks past another
+    collection.
 11. In a label with no Dewey number, the word that names the author is never called an overlooked
     prefix, however I write my ranges.
 12. A search finds the same books whether its words are parted by spaces or by pasted tabs.

@@ -113,7 +113,8 @@ A ends at `425 KAY` and B starts at `430 ORR`, then `J 429 FOX` has these rows:
 - The row names that book by its label, and "look here" is just after or just before it.
 - Books that have no shelf are passed over, and so are those that are on loan or away.
 - A side counts only if its book is in the same collection as the misread call number. That means
-  the same prefixes, and a Dewey number in both or in neither. One side may count alone.
+  the same prefixes, and a Dewey number in both or in neither. One side may count alone. The list
+  never looks past a book of another collection.
 - These rows rank by their slip, like any others, with the earlier side just ahead of the later. A
   shelf is still listed only once, and never if it's the book's own.
 
@@ -132,7 +133,33 @@ such rows.
 - **The 100 in `FIC ODA no.100 c.2` is taken for a Dewey number,** so the shelves to check come from
   slips in those digits, and not in the author's name. Beside a gap, it isn't in the collection of
   the other novels. Write `FIC ODA v.100 c.2`, with `v.` for the rest of the series too, or leave
-  off the `c.2`.
+  off the `c.2`. The same goes for `ODA 100`, with no prefix.
+- **A prefix that no range has can't be overlooked,** except before a Dewey number. So `NEW FIC DAH`
+  isn't looked for at `FIC DAH`. Add a shelf from `NEW FIC A` to `NEW FIC Z`.
+- **A shelf from `J E` to `J E` doesn't make E a prefix,** so `J FIC DAH`, read as `J DAH`, may be
+  sent there. If its labels have authors, write `J E A` to `J E Z`.
+- **A range can take in another collection's labels.** `973 ZIN` to `FIC ADA` covers a misread
+  `CLA`, and `B` to `B` covers `BLU JAW`. Give each collection on a shelf a row with its own name,
+  and write `B A` to `B Z`.
+- **A short last call number hides the gaps that it takes in.** A shelf that ends at `FIC LE` gets a
+  misread `FIC LEI`, even if later shelves start at `FIC LEA` and `FIC LEM`. End it at `FIC LE Z`.
+- **A range with no prefix can't span a collection.** `HILL` to `KING` is refused for overlapping
+  `J 000` to `J 999`. Give it two rows with different names: `HILL` to `I`, and `JA` to `KING`.
+- **Another collection can hide a side of a gap,** as when a misread `HILL` falls between the `FIC`
+  and `J` books. Write the ranges with no prefix so that they leave no gap.
+- **A shelf whose books are all out isn't listed beside a gap.** Look at any empty shelf next to one
+  that's listed, or write the ranges so that they meet.
+- **A missed decimal point isn't listed if it stops at a book with no shelf.** Widen a range to take
+  in each book that's shown with "(none)".
+- **A co-author, dates or Jr. can move a book, and change its surname.** `Kurt Vonnegut, Jr.` is
+  filed under Kurt, and `James Patterson and Maxine Paetro` under Paetro. Write the surname first,
+  with a comma, and spell the author the same way for every book.
+- **Other marks end a number,** with no warning, such as the raised point in `641·57` or the accent
+  in `641.5´945`. Write a plain point, and a plain apostrophe or none.
+- **In a search, a quote, a bracket or a slash has to be in the title or the author too.**
+  `"Matilda"` finds nothing, so leave those out.
+- **The end of a row to check is cut if it doesn't fit,** as at 80 columns with long shelf names.
+  Widen the terminal, or choose the row and see the place in the picture.
 
 ## What's proved
 The proofs start from call numbers, authors and titles that have been read, and end just before the

@@ -1,4 +1,6 @@
 # Reviews
+The five bugs below have been mended. The thirteen questions keep their answers, and are in
+README.md's limits.
 
 ## 2027-01-07, at 2075f64
 I ran the built program in a terminal, and tried:
