@@ -17,10 +17,11 @@ fn wait_for(terminal: net.Conn, edit screen: tui.Pane, text: Str) {
 }
 
 // What to type, and what the screen should then show.
-const steps: [(Str, Str); 12] = [
+const steps: [(Str, Str); 13] = [
   ("\x1b[C", "Shelf S1: 001 to 001"),
   ("/", "400,001 books found"),
-  ("volume 123641", "1 book found"),
+  ("\x1b[200~Novel\tA. Writer\x1b[201~", "100,000 books found"),
+  ("\x15volume 123641", "1 book found"),
   ("\r", "Shelf S641: 641 to 641"),
   ("\r", "read as 614.123 ABC"),
   ("\x1b", "should be here"),
