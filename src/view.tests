@@ -1,33 +1,10 @@
-// A Session runs the view with no terminal.
 import ./csv_files
 import ./helpers { library_in, library_of, patterson_holdings, patterson_shelves, sample_library }
 import ./library { Book }
 import ./model { Holdings, Sides }
-
-const down = "\x1b[B"
-const right = "\x1b[C"
-const left = "\x1b[D"
-const escape = "\x1b"
-
-fn render(edit session: ui.Session, edit app: App) -> tui.Frame {
-  session.render((edit provider) => with ui.View = edit provider { show(edit app) })
-}
-
-fn frame_after(library: Library, keys: Str) -> tui.Frame {
-  var app = App.new(library), session = ui.Session.new((80, 24))
-  session.send_keys(keys, uses_alt: false)
-  render(edit session, edit app)
-}
-
-fn selected_in(library: Library, keys: Str) -> Text {
-  ui.highlighted_text(frame_after(library, keys)).words().list().join(" ")
-}
-
-fn selected_after(keys: Str) -> Text { selected_in(sample_library(), keys) }
-
-// The screen's rows, with single spaces between their words.
-fn rows_after(library: Library, keys: Str) -> List<Text> {
-  frame_after(library, keys).text().lines().map(line => line.words().list().join(" "))
+import ./screens {
+  Run, down, escape, frame_after, left, list_to_check, right, rows_after, screen_after,
+  selected_after, selected_in, spines_after,
 }
 
 test "the shelves are listed in call number order, without the books on loan" {
@@ -116,9 +93,9 @@ type SearchWord = the | james | patterson | cook | matilda | dahl | e
 type Piece = word(SearchWord) | blank(Blank)
 
 fn found_after(keys: Str) -> List<BookId> {
-  var app = App.new(sample_library()), session = ui.Session.new((80, 24))
-  press(edit session, edit app, "/{keys}")
-  app.listed[..]
+  var run = Run(sample_library())
+  _ = run.press("/{keys}")
+  run.app.listed[..]
 }
 
 test "a search finds the same books with any pasted blanks as with typed spaces" (
@@ -154,36 +131,30 @@ table SearchStep | keys: Str {
 // Some browsing, and then a search that ends with Esc.
 data Visit { moves: List<Move>, steps: List<SearchStep>, opens_book: Bool }
 
-fn press(edit session: ui.Session, edit app: App, keys: Str) {
-  session.send_keys(keys, uses_alt: false)
-  _ = render(edit session, edit app)
-}
-
 test "Esc goes to the book that was found, or else back to where browsing was" (
   visits: List<Visit>,
 ) {
-  var app = App.new(sample_library()), session = ui.Session.new((80, 24))
+  var run = Run(sample_library())
   for visit in visits.first_items(3) {
-    press(edit session, edit app, visit.moves.first_items(6).map(move => move.keys).join(""))
-    browsed = app.selected_book()
-    press(edit session, edit app, "/" + visit.steps.first_items(6).map(step => step.keys).join(""))
-    has_letters = (app.query else panic("it's searching")).bytes.any(byte => byte.is_letter())
-    found = app.selected_book()
-    if visit.opens_book and found is not none { press(edit session, edit app, "\r{escape}") }
+    _ = run.press(visit.moves.first_items(6).map(move => move.keys).join(""))
+    browsed = run.app.selected_book()
+    _ = run.press("/" + visit.steps.first_items(6).map(step => step.keys).join(""))
+    has_letters = (run.app.query else panic("it's searching")).bytes.any(byte => byte.is_letter())
+    found = run.app.selected_book()
+    if visit.opens_book and found is not none { _ = run.press("\r{escape}") }
 
-    press(edit session, edit app, escape)
-    expect app.query is none
+    _ = run.press(escape)
+    expect run.app.query is none
     if has_letters and found is some(id) {
       // Browsing has only the books that are in, so one that's out gives way to its neighbor.
-      standing = app.library.standing()
-      expect app.selected_book() == (standing.filter(other => other <= id).last() else standing[0])
+      standing = run.app.library.standing()
+      expect run.app.selected_book()
+        == (standing.filter(other => other <= id).last() else standing[0])
     } else {
-      expect app.selected_book() == browsed
+      expect run.app.selected_book() == browsed
     }
   }
 }
-
-fn screen_after(keys: Str) -> Text { frame_after(sample_library(), keys).text() }
 
 test "an opened book stands among its neighbors, in order, without the one on loan" {
   screen = screen_after("/hazan\r")
@@ -263,24 +234,6 @@ test "a slip can lead to the part of a shelf that follows an inner one" {
 }
 
 fn patterson() -> Library { library_in(patterson_holdings, patterson_shelves) }
-
-// The title on each spine from left to right, with _ for the sought book's.
-fn spines_after(library: Library, keys: Str) -> List<Text> {
-  rows = frame_after(library, keys).text().lines().map(row => row.char_list())
-  board = rows.find_where(row => row.has('▀')) else panic("there's a shelf")
-  var titles = List<Text>(), start = 0
-  for column, char in rows[board - 1] {
-    if char is '└' | '╚' { start = column + 1 }
-    if char is not '┘' | '╝' { continue }
-    face = rows[..board]
-      .filter(row => row.get(start - 1) == '│')
-      .map(row => row[start..column].map(letter => "{letter}").join(""))
-    title = face.map(line => line.trim()).join("\n").cut_text("\n\n").0.replace("\n", " ")
-    titles.push(if face.is_empty() { "_" } else { title })
-  }
-
-  titles
-}
 
 test "one call number is browsed over several shelves" {
   expect rows_after(patterson(), "")[4..14] == [
@@ -427,14 +380,6 @@ const gap_shelves = """
   """
 
 fn with_gaps() -> Library { library_in(gap_holdings, gap_shelves) }
-
-// Every row of the list to check, for the first book that a search finds.
-fn list_to_check(library: Library, query: Str) -> List<Text> {
-  rows = rows_after(library, "/{query}\r\r")
-  if rows.has("No single slip leads to another shelf.") { return [] }
-  listed = rows[4..]
-  listed[..listed.find_where(row => row.contains("─")) else panic("a line ends the list")]
-}
 
 const runes_list: List<Text> = [
   "A Overlooked prefix read as 429 FOX, after 425 KAY",
@@ -733,10 +678,7 @@ test "each shelf to check has its whole name and its slip, if the screen has roo
 ) {
   (letter, width) = each(("x", 1), ("架", 2))
   start = letter.repeat(size)
-  var app = App.new(library_with_names(start))
-  var session = ui.Session.new((30 + size * width + spare, 24))
-  session.send_keys("\r\r", uses_alt: false)
-  rows = render(edit session, edit app).text().lines().map(row => row.words().list().join(" "))
+  rows = rows_after(library_with_names(start), "\r\r", (30 + size * width + spare, 24))
   for at, end in ["3 Swapped digits", "1 Swapped digits", "2 Look-alike digit"] {
     expect rows[4 + at].starts_with("{start}{end}")
   }
@@ -747,9 +689,7 @@ type ScreenWidth = Int where 10 <= it <= 160
 // The first word of each of the first three rows in a list, without the mark for a row that's cut.
 fn names_listed(start: Str, keys: Str, columns: Size) -> List<Text> {
   library = if keys == "\r\r" { library_with_names(start) } else { library_of_three(start) }
-  var app = App.new(library), session = ui.Session.new((columns, 40))
-  session.send_keys(keys, uses_alt: false)
-  rows = render(edit session, edit app).text().lines()
+  rows = frame_after(library, keys, (columns, 40)).text().lines()
   rows[4..7].map(row => "{row.trim().cut(' ').0.trim_suffix("…")}")
 }
 
@@ -871,36 +811,32 @@ test "every picture has the model's nearest landmarks" (
   columns: Columns,
 ) {
   copies = model.in_shelf_order(holdings)
-  var app = App.new(model.real_library(holdings)), session = ui.Session.new((columns, 40))
+  var run = Run(model.real_library(holdings), (columns, 40))
   if copies.is_empty() { return }
 
   sought = copies[choice % copies.size]
-  session.send_keys("/{sought.title}\r", uses_alt: false)
-  picture = picture_in(render(edit session, edit app), sought.title)
+  picture = picture_in(run.press("/{sought.title}\r"), sought.title)
   expect_picture(picture, model.proper_sides(copies, sought), columns)
   for at, place in model.places(copies, sought) {
-    session.send_keys(if at == 0 { "\r" } else { down }, uses_alt: false)
-    expect_picture(picture_in(render(edit session, edit app), sought.title), place.sides, columns)
+    frame = run.press(if at == 0 { "\r" } else { down })
+    expect_picture(picture_in(frame, sought.title), place.sides, columns)
   }
 }
 
 test "any keys work on a screen of any size" (choices: List<u8>, columns: u8, rows: u8) {
-  var app = App.new(sample_library()), session = ui.Session.new((Int(columns), Int(rows % 50)))
-  _ = render(edit session, edit app)
+  var run = Run(sample_library(), (Int(columns), Int(rows % 50)))
+  _ = run.render()
   for choice in choices.first_items(30) {
-    events = session.active_events()
-    session.send_event(events[choice % events.size])
-    _ = render(edit session, edit app)
-    expect app.listed.is_empty() or app.selected < app.listed.size
+    events = run.session.active_events()
+    run.session.send_event(events[choice % events.size])
+    _ = run.render()
+    expect run.app.listed.is_empty() or run.app.selected < run.app.listed.size
   }
 }
 
 test "any title can be drawn at any size" (title: Text, columns: u8, rows: u8) {
   book = Book(helpers.call("J 641.5 KAT"), title, author: title, status: :checked_in)
-  var app = App.new(Library.new([book, book], helpers.shelves_of(["000-999", "J 000-J 999"])))
-  var session = ui.Session.new((Int(columns), Int(rows % 50)))
-  for keys in ["\r", "\r"] {
-    session.send_keys(keys)
-    _ = render(edit session, edit app)
-  }
+  library = Library.new([book, book], helpers.shelves_of(["000-999", "J 000-J 999"]))
+  var run = Run(library, (Int(columns), Int(rows % 50)))
+  for keys in ["\r", "\r"] { _ = run.press(keys) }
 }
