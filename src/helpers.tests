@@ -44,6 +44,25 @@ const sample_shelves: Str = embed "../sample/shelves.csv"
 
 pub fn sample_library() -> Library { library_in(sample_holdings, sample_shelves) }
 
+// Each shelf's name is `start` and a digit. The last book's slips lead to the other three shelves.
+pub fn library_with_names(start: Str) -> Library {
+  holdings = """
+    call number,title,author,status
+    400 A,One,,in
+    500 B,Two,,in
+    600 C,Three,,in
+    641,Four,,in
+    """
+  shelves = """
+    shelf,first,last
+    {start}1,400,499
+    {start}2,500,599
+    {start}3,600,629
+    {start}4,630,699
+    """
+  library_in(holdings, shelves)
+}
+
 // Patterson fills three shelves.
 pub const patterson_holdings = """
   call number,title,author,status

@@ -1,5 +1,6 @@
-import ./csv_files
-import ./helpers { library_in, library_of, patterson_holdings, patterson_shelves, sample_library }
+import ./helpers {
+  library_in, library_of, library_with_names, patterson_holdings, patterson_shelves, sample_library,
+}
 import ./library { Book }
 import ./model { Holdings, Sides }
 import ./screens {
@@ -60,7 +61,7 @@ test "Esc goes from a search to where the book stands" {
 }
 
 test "giving up a search returns to the book where browsing was" {
-  library = library_of_three("Adult Nonfiction ")
+  library = library_with_names("Adult Nonfiction ")
   expect selected_in(library, "{down}{down}/{escape}").ends_with("Three")
   expect selected_in(library, "{down}{down}/{escape}/zzz{escape}").ends_with("Three")
   expect selected_in(library, "{down}{down}/{escape}/zzz{escape}/two{escape}").ends_with("Two")
@@ -622,48 +623,37 @@ test "a decimal comma may follow a slash or an apostrophe" {
   expect rows_after(library, "")[4..6] == ["B 641/,5 HAZ Pasta", "B 641',5 JON Rice"]
 }
 
-// One book, whose slips lead to three other shelves. Each shelf's name is `start` and a digit.
-fn library_with_names(start: Str) -> Library {
-  rows = "{start}1,400,499\n{start}2,500,599\n{start}3,600,629\n{start}4,630,699"
-  Library.new(library_of(["641"], []).books, csv_files.read_shelves("shelf,first,last\n{rows}", []))
-}
+// The keys that list the shelves to check for Four, in `library_with_names`.
+const check_four = "{down}{down}{down}\r\r"
 
 test "shelves with long names can be told apart in the list to check" {
-  expect rows_after(library_with_names("Adult Nonfiction "), "\r\r")[4..7] == [
+  expect rows_after(library_with_names("Adult Nonfiction "), check_four)[4..7] == [
     "Adult Nonfiction 3 Swapped digits read as 614",
     "Adult Nonfiction 1 Swapped digits read as 461",
     "Adult Nonfiction 2 Look-alike digit read as 541",
   ]
 }
 
-// Three books, each on a shelf whose name is `start` and a digit.
-fn library_of_three(start: Str) -> Library {
-  library_in(
-    "call number,title,author,status\n641.5 A,One,,in\n700 B,Two,,in\n800 C,Three,,in",
-    "shelf,first,last\n{start}1,000,699\n{start}2,700,799\n{start}3,800,999",
-  )
-}
-
 test "shelves with long names can be told apart while browsing or searching" {
   (keys, status) = each(("", ""), ("/", " in"))
-  expect rows_after(library_of_three("Adult Nonfiction "), keys)[4..7] == [
-    "Adult Nonfiction 1 641.5 A One{status}",
-    "Adult Nonfiction 2 700 B Two{status}",
-    "Adult Nonfiction 3 800 C Three{status}",
+  expect rows_after(library_with_names("Adult Nonfiction "), keys)[4..7] == [
+    "Adult Nonfiction 1 400 A One{status}",
+    "Adult Nonfiction 2 500 B Two{status}",
+    "Adult Nonfiction 3 600 C Three{status}",
   ]
 }
 
 test "a name that's too long for a list of books loses its middle" {
   (keys, status) = each(("", ""), ("/", " in"))
-  expect rows_after(library_of_three("{"x".repeat(80)}Adult Nonfiction "), keys)[4..7] == [
-    "xxxxxxxxx…nfiction 1 641.5 A One{status}",
-    "xxxxxxxxx…nfiction 2 700 B Two{status}",
-    "xxxxxxxxx…nfiction 3 800 C Three{status}",
+  expect rows_after(library_with_names("{"x".repeat(80)}Adult Nonfiction "), keys)[4..7] == [
+    "xxxxxxxxx…nfiction 1 400 A One{status}",
+    "xxxxxxxxx…nfiction 2 500 B Two{status}",
+    "xxxxxxxxx…nfiction 3 600 C Three{status}",
   ]
 }
 
 test "a name that's too long for the list to check loses its middle" {
-  rows = rows_after(library_with_names("{"x".repeat(80)}Adult Nonfiction "), "\r\r")
+  rows = rows_after(library_with_names("{"x".repeat(80)}Adult Nonfiction "), check_four)
   for at, end in ["3 Swapped digits", "1 Swapped digits", "2 Look-alike digit"] {
     expect rows[4 + at].starts_with("{"x".repeat(26)}…{"x".repeat(9)}Adult Nonfiction {end}")
   }
@@ -678,7 +668,7 @@ test "each shelf to check has its whole name and its slip, if the screen has roo
 ) {
   (letter, width) = each(("x", 1), ("架", 2))
   start = letter.repeat(size)
-  rows = rows_after(library_with_names(start), "\r\r", (30 + size * width + spare, 24))
+  rows = rows_after(library_with_names(start), check_four, (30 + size * width + spare, 24))
   for at, end in ["3 Swapped digits", "1 Swapped digits", "2 Look-alike digit"] {
     expect rows[4 + at].starts_with("{start}{end}")
   }
@@ -688,10 +678,12 @@ type ScreenWidth = Int where 10 <= it <= 160
 
 // The first word of each of the first three rows in a list, without the mark for a row that's cut.
 fn names_listed(start: Str, keys: Str, columns: Size) -> List<Text> {
-  library = if keys == "\r\r" { library_with_names(start) } else { library_of_three(start) }
-  rows = frame_after(library, keys, (columns, 40)).text().lines()
+  rows = frame_after(library_with_names(start), keys, (columns, 40)).text().lines()
   rows[4..7].map(row => "{row.trim().cut(' ').0.trim_suffix("…")}")
 }
+
+// The keys that show each list, and the digits that end its first three names.
+const lists: [(Str, Str); 3] = [("", "123"), ("/", "123"), (check_four, "312")]
 
 // A letter as it's written and as it's drawn, and the columns that it takes.
 const letters: [(Str, Str, Size); 4] = [
@@ -703,7 +695,7 @@ const letters: [(Str, Str, Size); 4] = [
 
 test "every list has a name in full if it takes a quarter of the screen" (columns: ScreenWidth) {
   (letter, drawn, width) = each(letters)
-  (keys, digits) = each(("", "123"), ("/", "123"), ("\r\r", "312"))
+  (keys, digits) = each(lists)
   count = (columns / 4 - 1) / width
   expect names_listed(letter.repeat(count), keys, columns)
     == digits.chars.map(digit => "{drawn.repeat(count)}{digit}")
@@ -711,7 +703,7 @@ test "every list has a name in full if it takes a quarter of the screen" (column
 
 test "every list keeps both ends of a name, at any width" (size: NameSize, columns: ScreenWidth) {
   (letter, drawn, _) = each(letters)
-  (keys, digits) = each(("", "123"), ("/", "123"), ("\r\r", "312"))
+  (keys, digits) = each(lists)
   for at, shown in names_listed("A{letter.repeat(size)}", keys, columns) {
     name = "A{drawn.repeat(size)}{digits[at..at + 1]}"
     if shown == name { continue }
