@@ -2,14 +2,18 @@ import ./helpers { call }
 
 const header = "call number,title,author,status\n"
 
-fn holdings_mistake(text: Str) -> Text {
-  _ = read_holdings(text) catch mistake { return "{mistake.line}: {mistake.message}" }
+// The line and the message, or "none" if it's read.
+fn mistake_in(read_file: fn() fails Mistake) -> Text {
+  read_file() catch mistake { return "{mistake.line}: {mistake.message}" }
   "none"
 }
 
-fn shelves_mistake(rows: Str) -> Text {
-  _ = read_shelves("shelf,first,last\n{rows}", []) catch e { return "{e.line}: {e.message}" }
-  "none"
+fn holdings_mistake(text: Str) -> Text {
+  mistake_in(() => { _ = read_holdings(text) })
+}
+
+fn shelves_mistake(rows: Str, columns: Str = "shelf,first,last", books: [Book] = []) -> Text {
+  mistake_in(() => { _ = read_shelves("{columns}\n{rows}", books) })
 }
 
 test "columns are found by name in a spreadsheet's export" {
@@ -135,11 +139,7 @@ test "an optional column can't be there twice" {
 
 fn start_mistake(rows: Str) -> Text {
   books = read_holdings("{header}641.5,Jam,Ann Lee,lost\n641.5 K,Tea,Al Kay,in\n700,Art,,out")
-  _ = read_shelves("shelf,first,last,first author,first title\n{rows}", books) catch e {
-    return "{e.line}: {e.message}"
-  }
-
-  "none"
+  shelves_mistake(rows, "shelf,first,last,first author,first title", books)
 }
 
 test "a first title needs a book by its author at that call number, of any status" {

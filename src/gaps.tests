@@ -1,5 +1,5 @@
 import ./filing { Position }
-import ./helpers { library_of }
+import ./helpers { book_titled, library_of }
 
 fn edges_after(library: Library, misread: Str, sought: BookId) -> List<Edge> {
   call = helpers.call(misread)
@@ -10,7 +10,7 @@ fn edges_after(library: Library, misread: Str, sought: BookId) -> List<Edge> {
 // The edges of the gap at `misread`, when the first of these books is the one that's sought.
 fn edges_at(misread: Str, labels: [Str]) -> List<Text> {
   library = library_of(labels, ["400-419", "420-425", "430-439", "490-499", "FIC A-FIC M"])
-  sought = library.books.find_where(book => book.title == labels[0]) else panic("it's in the list")
+  sought = book_titled(library, labels[0])
   edges_after(library, misread, sought)
     .map(edge => "{edge.side.word} {library.books[edge.book].title}")
 }

@@ -1,7 +1,7 @@
 // Short ways to write the values that tests need.
 import ./call_number { CallNumber }
 import ./csv_files
-import ./library { Book, Library }
+import ./library { Book, BookId, Library }
 import ./shelves { Shelf, Shelves, Start }
 
 pub fn call(label: Str) -> CallNumber { CallNumber.read(label) else panic("that's a call number") }
@@ -37,6 +37,10 @@ pub fn library_of(labels: [Str], ranges: [Str]) -> Library {
 pub fn library_in(holdings: Str, shelves: Str) -> Library {
   books = csv_files.read_holdings(holdings)
   Library.new(books, csv_files.read_shelves(shelves, books))
+}
+
+pub fn book_titled(library: Library, title: Str) -> BookId {
+  library.books.find_where(book => book.title == title) else panic("no book is titled {title}")
 }
 
 const sample_holdings: Str = embed "../sample/holdings.csv"

@@ -1,11 +1,11 @@
-import ./helpers { library_of }
+import ./helpers { book_titled, library_of }
 
 const ranges: [Str; 2] = ["100-199", "200-299"]
 
 // The titles around a book, with _ in its place.
 fn row_around(title: Str, labels: [Str]) -> Text {
   library = library_of(labels, ranges)
-  sought = library.books.find_where(book => book.title == title) else panic("it's in the list")
+  sought = book_titled(library, title)
   found = around(library, proper_spot(library, sought), sought)
   left = found.left.map(id => library.books[id].title)
   right = found.right.map(id => library.books[id].title)

@@ -96,8 +96,7 @@ data Range { first: Decimals, last: Decimals }
 
 fn Range.name(self) -> Text { "{label_of(@first)}-{label_of(@last)}" }
 
-fn are_accepted(ranges: [Range]) -> Bool {
-  names = ranges.map(range => range.name())
+fn are_accepted(names: [Text]) -> Bool {
   _ = shelves_of(names.map(name => name[..])) catch _ { return false }
   true
 }
@@ -105,7 +104,7 @@ fn are_accepted(ranges: [Range]) -> Bool {
 test "of the ranges that cover a number, the one that starts last gets it" (drawn: List<Range>) {
   var ranges = List<Range>()
   for range in drawn {
-    if are_accepted(ranges + [range]) { ranges.push(range) }
+    if are_accepted((ranges + [range]).map(one => one.name())) { ranges.push(range) }
   }
 
   names = ranges.map(range => range.name())
@@ -139,14 +138,7 @@ fn can_both_stand(a: Split, b: Split) -> Bool {
 test "shelves that start within a call number share it out by their starts" (drawn: List<Split>) {
   var splits = List<Split>()
   for split in drawn.filter(one => span(one.first).0 < span(one.last).1) {
-    names = (splits + [split]).map(one => one.name())
-    is_accepted = {
-      _ = shelves_of(names.map(name => name[..]))
-      true
-    } catch _ {
-      false
-    }
-
+    is_accepted = are_accepted((splits + [split]).map(one => one.name()))
     expect is_accepted == splits.all(other => can_both_stand(other, split))
     if is_accepted { splits.push(split) }
   }

@@ -1,11 +1,11 @@
-import ./helpers { library_of }
+import ./helpers { book_titled, library_of }
 
 const ranges: [Str; 4] = ["000-999", "FIC A-FIC Z", "J 000-J FIC Z", "REF 000-REF 999"]
 
 // How the first of these books would be filed after each slip of one kind.
 fn filed_as(kind: Kind, labels: [Str]) -> List<Text> {
   library = library_of(labels, ranges)
-  id = library.books.find_where(book => book.title == labels[0]) else panic("it's in the list")
+  id = book_titled(library, labels[0])
   for_book(library, id).filter(slip => slip.kind == kind).map(slip => slip.filed_as.label)
 }
 

@@ -1,16 +1,12 @@
-import ./helpers { library_of }
+import ./helpers { book_titled, library_of }
 import ./library { Book }
 import ./model { Holdings, Place, Sides }
 import ./slips { Kind }
 
-fn first_book(library: Library, labels: [Str]) -> BookId {
-  library.books.find_where(book => book.title == labels[0]) else panic("it's in the list")
-}
-
 // The suggestions for the first of these books.
 fn suggested(labels: [Str], ranges: [Str]) -> List<Text> {
   library = library_of(labels, ranges)
-  for_book(library, first_book(library, labels)).map(found => {
+  for_book(library, book_titled(library, labels[0])).map(found => {
     "{library.shelves.all[found.shelf].name}: {found.slip.kind} {found.slip.filed_as.label}"
   })
 }
@@ -52,7 +48,7 @@ test "a missed decimal point that stops at a book with no shelf isn't listed" {
 test "after a missed decimal point, the book is on the right side of its neighbor" {
   labels = ["641.55", "641.333", "641.444", "641.6", "641.7", "641.777"]
   library = library_of(labels, ["641.3-641.4", "641.5-641.5", "641.6-641.9"])
-  id = first_book(library, labels)
+  id = book_titled(library, labels[0])
   spots = for_book(library, id).map(found => found.spot(library, id))
   expect spots == [Spot { shelf: 2, gap: 5 }, Spot { shelf: 0, gap: 0 }]
 }
