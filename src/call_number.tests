@@ -1,4 +1,5 @@
-import ./helpers { call }
+import ./helpers { call, library_in }
+import ./screens { rows_after }
 
 fn is_in_order(labels: [Str]) -> Bool {
   for at, earlier in labels {
@@ -186,4 +187,42 @@ test "any text is refused, or has a word for each part" (label: Text) {
     expect found.words().size == found.parts.size
     expect call(found.words().join(" ")).parts == found.parts
   }
+}
+
+test "a spreadsheet's decimal commas are read as points, and shown as they were written" {
+  holdings = """
+    call number;title;author;status
+    641,5945 HAZ;Pasta;;in
+    641.6 JON;Rice;;in
+    641,86 LEE;Cakes;;in
+    641,3 KAY;Food;;in
+    614,4 SNO;Cholera;;in
+    """
+  shelves = "shelf;first;last\nH;600;629\nA;641;641,4\nB;641,5;641,7\nC;641,8;641,9"
+  library = library_in(holdings, shelves)
+  expect rows_after(library, "")[4..9] == [
+    "H 614,4 SNO Cholera",
+    "A 641,3 KAY Food",
+    "B 641,5945 HAZ Pasta",
+    "B 641.6 JON Rice",
+    "C 641,86 LEE Cakes",
+  ]
+
+  rows = rows_after(library, "/pasta\r\r")
+  expect rows[4..7] == [
+    "C Missed decimal point as a whole number, it follows 641,86 LEE",
+    "H Swapped digits read as 614.5945 HAZ",
+    "A Ignored decimals read as 641 HAZ",
+  ]
+  expect rows[8] == "1 of 3. Shelf C: 641,8 to 641,9"
+}
+
+test "a decimal comma may follow a slash or an apostrophe" {
+  holdings = """
+    call number,title,author,status
+    "641/,5 HAZ",Pasta,,in
+    "641',5 JON",Rice,,in
+    """
+  library = library_in(holdings, "shelf,first,last\nA,641,641.4\nB,641.5,641.9")
+  expect rows_after(library, "")[4..6] == ["B 641/,5 HAZ Pasta", "B 641',5 JON Rice"]
 }

@@ -1,4 +1,5 @@
-import ./helpers { sample_library }
+import ./helpers { library_in, sample_library }
+import ./screens { rows_after }
 
 fn titles_found(query: Str) -> List<Text> {
   library = sample_library()
@@ -29,6 +30,23 @@ test "copies whose authors and titles file alike keep their order" {
     fic pat,cross,"Patterson, James",in
     FIC PAT,A Cross,JAMES PATTERSON,in
     """
-  expect helpers.library_in(holdings, "shelf,first,last").books.map(book => book.title)
+  expect library_in(holdings, "shelf,first,last").books.map(book => book.title)
     == ["The Cross", "cross", "A Cross", "Zoo"]
+}
+
+test "books with one call number are listed by author, and then by title" {
+  holdings = """
+    call number,title,author,status
+    FIC LEE,Theft,Ann Lee,in
+    FIC LEE,Newark,Ann Lee,in
+    FIC LEE,The,Ann Lee,in
+    FIC LEE,Émile,Ann Lee,in
+    FIC LEE,New York,Ann Lee,in
+    FIC LEE,An Ember,Ann Lee,in
+    FIC LEE,Zebra,,in
+    """
+  rows = rows_after(library_in(holdings, "shelf,first,last\nF,FIC A,FIC Z"), each("", "/"))
+  expect rows[4..11].map(
+    row => row.trim_prefix("F FIC LEE ").trim_suffix(" in").trim_suffix(" Ann Lee")
+  ) == ["Zebra", "An Ember", "Émile", "New York", "Newark", "The", "Theft"]
 }

@@ -1,6 +1,7 @@
-import ./helpers { book_titled, library_of }
+import ./helpers { book_titled, library_in, library_of }
 import ./library { Book }
 import ./model { Holdings, Place, Sides }
+import ./screens { list_to_check, spines_after }
 import ./slips { Kind }
 
 // The suggestions for the first of these books.
@@ -51,6 +52,30 @@ test "after a missed decimal point, the book is on the right side of its neighbo
   id = book_titled(library, labels[0])
   spots = for_book(library, id).map(found => found.spot(library, id))
   expect spots == [Spot { shelf: 2, gap: 5 }, Spot { shelf: 0, gap: 0 }]
+}
+
+test "a missed decimal point leads to the shelf of the very book at which it stops" {
+  (status, shelf, neighbor) = each(("in", "C", "Tarts"), ("on loan", "B", "Cakes"))
+  holdings = """
+    call number,title,author,status
+    641.5945 HAZ,Pasta,,in
+    641.86 LEE,Cakes,Ann Lee,in
+    641.86 LEE,Tarts,Ann Lee,{status}
+    """
+  shelves = """
+    shelf,first,last,first author,first title
+    A,641,641.7,,
+    B,641.8,641.86 LEE,,
+    C,641.86 LEE,641.89,Ann Lee,Pies
+    """
+  library = library_in(holdings, shelves)
+  rows = list_to_check(library, "pasta")
+  expect rows[0] == "{shelf} Missed decimal point as a whole number, it follows 641.86 LEE"
+
+  // No range covers 614.5945, and the first other book after it is Cakes.
+  from_gap = "B Swapped digits read as 614.5945 HAZ, before 641.86 LEE"
+  expect rows[1..].join("\n") == if shelf == "C" { from_gap } else { "" }
+  expect spines_after(library, "/pasta\r\r") == [neighbor, "_"]
 }
 
 // A model that works on plain numbers. A book is a prefix and five digits, of which the last two

@@ -13,23 +13,6 @@ test "the shelves are listed in call number order, without the books on loan" {
   expect rows[4..8] == ["600-699 641.5945 641.5945", "600-699 641.6 641.6", "(none) 700 700", ""]
 }
 
-test "books with one call number are listed by author, and then by title" {
-  holdings = """
-    call number,title,author,status
-    FIC LEE,Theft,Ann Lee,in
-    FIC LEE,Newark,Ann Lee,in
-    FIC LEE,The,Ann Lee,in
-    FIC LEE,Émile,Ann Lee,in
-    FIC LEE,New York,Ann Lee,in
-    FIC LEE,An Ember,Ann Lee,in
-    FIC LEE,Zebra,,in
-    """
-  rows = rows_after(library_in(holdings, "shelf,first,last\nF,FIC A,FIC Z"), each("", "/"))
-  expect rows[4..11].map(
-    row => row.trim_prefix("F FIC LEE ").trim_suffix(" in").trim_suffix(" Ann Lee")
-  ) == ["Zebra", "An Ember", "Émile", "New York", "Newark", "The", "Theft"]
-}
-
 test "Left and Right move a shelf at a time, and stop at the ends" {
   expect selected_after(right).starts_with("A2 292.13 HAM")
   expect selected_after("{right}{down}{down}{left}").starts_with("A2 292.13 HAM")
@@ -189,68 +172,6 @@ test "going deeper lists the other shelves, each with its slip" {
     "A4 Look-alike digit read as 541.5945 HAZ",
   ]
   expect selected_after("/matilda\r\r") == "Fiction 1 Overlooked prefix read as FIC DAH"
-}
-
-test "a missed decimal point leads to the shelf of the very book at which it stops" {
-  (status, shelf, neighbor) = each(("in", "C", "Tarts"), ("on loan", "B", "Cakes"))
-  holdings = """
-    call number,title,author,status
-    641.5945 HAZ,Pasta,,in
-    641.86 LEE,Cakes,Ann Lee,in
-    641.86 LEE,Tarts,Ann Lee,{status}
-    """
-  shelves = """
-    shelf,first,last,first author,first title
-    A,641,641.7,,
-    B,641.8,641.86 LEE,,
-    C,641.86 LEE,641.89,Ann Lee,Pies
-    """
-  library = library_in(holdings, shelves)
-  rows = list_to_check(library, "pasta")
-  expect rows[0] == "{shelf} Missed decimal point as a whole number, it follows 641.86 LEE"
-
-  // No range covers 614.5945, and the first other book after it is Cakes.
-  from_gap = "B Swapped digits read as 614.5945 HAZ, before 641.86 LEE"
-  expect rows[1..].join("\n") == if shelf == "C" { from_gap } else { "" }
-  expect spines_after(library, "/pasta\r\r") == [neighbor, "_"]
-}
-
-test "a spreadsheet's decimal commas are read as points, and shown as they were written" {
-  holdings = """
-    call number;title;author;status
-    641,5945 HAZ;Pasta;;in
-    641.6 JON;Rice;;in
-    641,86 LEE;Cakes;;in
-    641,3 KAY;Food;;in
-    614,4 SNO;Cholera;;in
-    """
-  shelves = "shelf;first;last\nH;600;629\nA;641;641,4\nB;641,5;641,7\nC;641,8;641,9"
-  library = library_in(holdings, shelves)
-  expect rows_after(library, "")[4..9] == [
-    "H 614,4 SNO Cholera",
-    "A 641,3 KAY Food",
-    "B 641,5945 HAZ Pasta",
-    "B 641.6 JON Rice",
-    "C 641,86 LEE Cakes",
-  ]
-
-  rows = rows_after(library, "/pasta\r\r")
-  expect rows[4..7] == [
-    "C Missed decimal point as a whole number, it follows 641,86 LEE",
-    "H Swapped digits read as 614.5945 HAZ",
-    "A Ignored decimals read as 641 HAZ",
-  ]
-  expect rows[8] == "1 of 3. Shelf C: 641,8 to 641,9"
-}
-
-test "a decimal comma may follow a slash or an apostrophe" {
-  holdings = """
-    call number,title,author,status
-    "641/,5 HAZ",Pasta,,in
-    "641',5 JON",Rice,,in
-    """
-  library = library_in(holdings, "shelf,first,last\nA,641,641.4\nB,641.5,641.9")
-  expect rows_after(library, "")[4..6] == ["B 641/,5 HAZ Pasta", "B 641',5 JON Rice"]
 }
 
 // The keys that list the shelves to check for Four, in `library_with_names`.
