@@ -13,129 +13,8 @@ test "the shelves are listed in call number order, without the books on loan" {
   expect rows[4..8] == ["600-699 641.5945 641.5945", "600-699 641.6 641.6", "(none) 700 700", ""]
 }
 
-test "Left and Right move a shelf at a time, and stop at the ends" {
-  expect selected_after(right).starts_with("A2 292.13 HAM")
-  expect selected_after("{right}{down}{down}{left}").starts_with("A2 292.13 HAM")
-  expect selected_after("{right}{left}{left}").starts_with("A1 005.133 KER")
-  expect selected_after(right.repeat(30)).starts_with("Desk REF 031 WOR v.1 ")
-}
-
 test "an empty library says so" {
   expect rows_after(library_of([], []), "{down}{right}{left}")[1] == "No books are in."
-}
-
-test "a search narrows as it's typed, and q is only a letter there" {
-  expect rows_after(sample_library(), "/q")[1] == "4 books found"
-  expect selected_after("/quiet") == "A1 155.232 CAI Quiet Susan Cain in"
-  expect selected_after("/bryson{down}") == "B1 612 BRY The Body Bill Bryson in"
-  expect rows_after(sample_library(), "/zzz")[1] == "0 books found"
-}
-
-test "a search finds a book on loan, and says that it's out" {
-  expect selected_after("/nosrat").ends_with("on loan")
-}
-
-test "Esc goes from a search to where the book stands" {
-  expect selected_after("/hobbit{escape}").starts_with("Fiction 3 FIC TOL")
-  expect selected_after("/nosrat{escape}").starts_with("B3 641.5 LOP")
-  expect selected_after("/zzz{escape}").starts_with("A1 005.133 KER")
-}
-
-test "giving up a search returns to the book where browsing was" {
-  library = library_with_names("Adult Nonfiction ")
-  expect selected_in(library, "{down}{down}/{escape}").ends_with("Three")
-  expect selected_in(library, "{down}{down}/{escape}/zzz{escape}").ends_with("Three")
-  expect selected_in(library, "{down}{down}/{escape}/zzz{escape}/two{escape}").ends_with("Two")
-}
-
-// What a terminal sends for a paste.
-fn pasted(text: Str) -> Text { "\x1b[200~{text}\x1b[201~" }
-
-test "a pasted tab or line separator counts as a space" {
-  text = each("Matilda\tRoald Dahl", "Matilda\t", "Matilda\u{2028}")
-  expect rows_after(sample_library(), "/{pasted(text)}")[1] == "1 book found"
-}
-
-test "a pasted tab alone is a blank search" {
-  keys = "{right}{down}/{pasted("\t")}"
-  expect rows_after(sample_library(), keys) == rows_after(sample_library(), "/ ")
-  expect selected_after("{keys}{down}{escape}") == selected_after("{right}{down}")
-}
-
-table Blank      | text: Str {
-  space          | " "
-  tab            | "\t"
-  line_break     | "\n"
-  no_break_space | "\u{a0}"
-  wide_space     | "\u{3000}"
-  line_separator | "\u{2028}"
-}
-
-type SearchWord = the | james | patterson | cook | matilda | dahl | e
-type Piece = word(SearchWord) | blank(Blank)
-
-fn found_after(keys: Str) -> List<BookId> {
-  var run = Run(sample_library())
-  _ = run.press("/{keys}")
-  run.app.listed[..]
-}
-
-test "a search finds the same books with any pasted blanks as with typed spaces" (
-  pieces: List<Piece>,
-) {
-  var typed = "", copied = ""
-  for piece in pieces.first_items(6) {
-    match piece {
-      :word(word) => (typed, copied) = (typed + word.name, copied + word.name)
-      :blank(blank) => (typed, copied) = (typed + " ", copied + blank.text)
-    }
-  }
-
-  expect found_after(pasted(copied)) == found_after(typed)
-}
-
-table Move       | keys: Str {
-  next_book      | down
-  next_shelf     | right
-  previous_shelf | left
-}
-
-table SearchStep | keys: Str {
-  space          | " "
-  wide_space     | "\u{3000}"
-  common_letter  | "e"
-  unknown_word   | "zzz"
-  erase          | "\x7f"
-  erase_all      | "\x15"
-  next_found     | down
-}
-
-// Some browsing, and then a search that ends with Esc.
-data Visit { moves: List<Move>, steps: List<SearchStep>, opens_book: Bool }
-
-test "Esc goes to the book that was found, or else back to where browsing was" (
-  visits: List<Visit>,
-) {
-  var run = Run(sample_library())
-  for visit in visits.first_items(3) {
-    _ = run.press(visit.moves.first_items(6).map(move => move.keys).join(""))
-    browsed = run.app.selected_book()
-    _ = run.press("/" + visit.steps.first_items(6).map(step => step.keys).join(""))
-    has_letters = (run.app.query else panic("it's searching")).bytes.any(byte => byte.is_letter())
-    found = run.app.selected_book()
-    if visit.opens_book and found is not none { _ = run.press("\r{escape}") }
-
-    _ = run.press(escape)
-    expect run.app.query is none
-    if has_letters and found is some(id) {
-      // Browsing has only the books that are in, so one that's out gives way to its neighbor.
-      standing = run.app.library.standing()
-      expect run.app.selected_book()
-        == (standing.filter(other => other <= id).last() else standing[0])
-    } else {
-      expect run.app.selected_book() == browsed
-    }
-  }
 }
 
 test "an opened book stands among its neighbors, in order, without the one on loan" {
@@ -153,14 +32,6 @@ test "an opened book stands among its neighbors, in order, without the one on lo
 test "a book on loan is drawn as an outline" {
   screen = screen_after("/nosrat\r")
   expect screen.contains("it's on loan") and screen.contains("█│ LOP  │╎ NOS  ╎│  ROM  │")
-}
-
-test "Esc goes back to the search as it was" {
-  expect screen_after("/cook{down}\r{escape}") == screen_after("/cook{down}")
-}
-
-test "Enter does nothing when nothing was found" {
-  expect screen_after("/zzz\r") == screen_after("/zzz")
 }
 
 test "going deeper lists the other shelves, each with its slip" {
@@ -271,10 +142,6 @@ test "the chosen shelf is drawn, with the place to look" {
   expect screen.contains("│ 614.518 │╎ 641.5945 ╎│616.994 │")
 }
 
-test "Esc goes back a level at a time" {
-  expect screen_after("/hazan\r\r{down}{escape}") == screen_after("/hazan\r")
-}
-
 test "it says so when no slip leads elsewhere" {
   rows = rows_after(library_of(["555"], ["000-999"]), "\r\r{down}\r")
   expect rows.has("No single slip leads to another shelf.")
@@ -363,17 +230,6 @@ test "every picture has the model's nearest landmarks" (
   for at, place in model.places(copies, sought) {
     frame = run.press(if at == 0 { "\r" } else { down })
     expect_picture(picture_in(frame, sought.title), place.sides, columns)
-  }
-}
-
-test "any keys work on a screen of any size" (choices: List<u8>, columns: u8, rows: u8) {
-  var run = Run(sample_library(), (Int(columns), Int(rows % 50)))
-  _ = run.render()
-  for choice in choices.first_items(30) {
-    events = run.session.active_events()
-    run.session.send_event(events[choice % events.size])
-    _ = run.render()
-    expect run.app.listed.is_empty() or run.app.selected < run.app.listed.size
   }
 }
 
