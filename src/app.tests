@@ -1,7 +1,7 @@
 // What each key does.
 import ./helpers { library_with_names, sample_library }
 import ./screens {
-  Run, down, escape, left, right, rows_after, screen_after, selected_after, selected_in,
+  Program, down, escape, left, right, rows_after, screen_after, selected_after, selected_in,
 }
 
 test "Left and Right move a shelf at a time, and stop at the ends" {
@@ -62,9 +62,9 @@ type SearchWord = the | james | patterson | cook | matilda | dahl | e
 type Piece = word(SearchWord) | blank(Blank)
 
 fn found_after(keys: Str) -> List<BookId> {
-  var run = Run(sample_library())
-  _ = run.press("/{keys}")
-  run.app.listed[..]
+  var program = Program(sample_library())
+  _ = program.press("/{keys}")
+  program.app.listed[..]
 }
 
 test "a search finds the same books with any pasted blanks as with typed spaces" (
@@ -103,24 +103,25 @@ data Visit { moves: List<Move>, steps: List<SearchStep>, opens_book: Bool }
 test "Esc goes to the book that was found, or else back to where browsing was" (
   visits: List<Visit>,
 ) {
-  var run = Run(sample_library())
+  var program = Program(sample_library())
   for visit in visits.first_items(3) {
-    _ = run.press(visit.moves.first_items(6).map(move => move.keys).join(""))
-    browsed = run.app.selected_book()
-    _ = run.press("/" + visit.steps.first_items(6).map(step => step.keys).join(""))
-    has_letters = (run.app.query else panic("it's searching")).bytes.any(byte => byte.is_letter())
-    found = run.app.selected_book()
-    if visit.opens_book and found is not none { _ = run.press("\r{escape}") }
+    _ = program.press(visit.moves.first_items(6).map(move => move.keys).join(""))
+    browsed = program.app.selected_book()
+    _ = program.press("/" + visit.steps.first_items(6).map(step => step.keys).join(""))
+    has_letters =
+      (program.app.query else panic("it's searching")).bytes.any(byte => byte.is_letter())
+    found = program.app.selected_book()
+    if visit.opens_book and found is not none { _ = program.press("\r{escape}") }
 
-    _ = run.press(escape)
-    expect run.app.query is none
+    _ = program.press(escape)
+    expect program.app.query is none
     if has_letters and found is some(id) {
       // Browsing has only the books that are in, so one that's out gives way to its neighbor.
-      standing = run.app.library.standing()
-      expect run.app.selected_book()
+      standing = program.app.library.standing()
+      expect program.app.selected_book()
         == (standing.filter(other => other <= id).last() else standing[0])
     } else {
-      expect run.app.selected_book() == browsed
+      expect program.app.selected_book() == browsed
     }
   }
 }
@@ -138,12 +139,12 @@ test "Esc goes back a level at a time" {
 }
 
 test "any keys work on a screen of any size" (choices: List<u8>, columns: u8, rows: u8) {
-  var run = Run(sample_library(), (Int(columns), Int(rows % 50)))
-  _ = run.render()
+  var program = Program(sample_library(), (Int(columns), Int(rows % 50)))
+  _ = program.render()
   for choice in choices.first_items(30) {
-    events = run.session.active_events()
-    run.session.send_event(events[choice % events.size])
-    _ = run.render()
-    expect run.app.listed.is_empty() or run.app.selected < run.app.listed.size
+    events = program.session.active_events()
+    program.session.send_event(events[choice % events.size])
+    _ = program.render()
+    expect program.app.listed.is_empty() or program.app.selected < program.app.listed.size
   }
 }

@@ -12,25 +12,25 @@ pub const left = "\x1b[D"
 pub const escape = "\x1b"
 
 // The program, on a screen of so many columns and rows.
-pub data Run { app: App, session: ui.Session }
+pub data Program { app: App, session: ui.Session }
 
-pub fn Run.new(take library: Library, size: (Int, Int) = (80, 24)) -> Run {
-  Run { app: App.new(library), session: ui.Session.new(size) }
+pub fn Program.new(take library: Library, size: (Int, Int) = (80, 24)) -> Program {
+  Program { app: App.new(library), session: ui.Session.new(size) }
 }
 
-pub fn Run.render(edit self) -> tui.Frame {
+pub fn Program.render(edit self) -> tui.Frame {
   @session.render((edit provider) => with ui.View = edit provider { view.show(edit @app) })
 }
 
 // Returns the screen that the keys lead to.
-pub fn Run.press(edit self, keys: Str) -> tui.Frame {
+pub fn Program.press(edit self, keys: Str) -> tui.Frame {
   @session.send_keys(keys, uses_alt: false)
   @render()
 }
 
 pub fn frame_after(library: Library, keys: Str, size: (Int, Int) = (80, 24)) -> tui.Frame {
-  var run = Run(library, size)
-  run.press(keys)
+  var program = Program(library, size)
+  program.press(keys)
 }
 
 // The screen's rows, with single spaces between their words.
