@@ -226,3 +226,16 @@ test "a decimal comma may follow a slash or an apostrophe" {
   library = library_in(holdings, "shelf,first,last\nA,641,641.4\nB,641.5,641.9")
   expect rows_after(library, "")[4..6] == ["B 641/,5 HAZ Pasta", "B 641',5 JON Rice"]
 }
+
+test "a raised point or an accent ends a number" {
+  holdings = """
+    call number,title,author,status
+    641.52,Brunch,,in
+    641.5´945,Pasta,,in
+    641.1,Vitamins,,in
+    641·57,Catering,,in
+    """
+  library = library_in(holdings, "shelf,first,last\nA,641,641.4\nB,641.5,641.9")
+  expect rows_after(library, "")[4..8]
+    == ["A 641·57 Catering", "A 641.1 Vitamins", "B 641.5´945 Pasta", "B 641.52 Brunch"]
+}

@@ -214,3 +214,34 @@ test "a label that's only a prefix still leads to its other shelves" {
   )
   expect list_to_check(library, "gruffalo") == ["P2 Read only the label anywhere among E"]
 }
+
+test "a prefix that no range has can't be overlooked, and has its letters swapped" {
+  holdings = "call number,title,author,status\nNEW FIC DAH,Matilda,Roald Dahl,in"
+  shelves = "shelf,first,last\nP,EA,EZ\nF,FIC A,FIC Z"
+  expect list_to_check(library_in(holdings, shelves), "matilda")
+    == ["P Swapped letters read as ENW FIC DAH"]
+  expect list_to_check(library_in(holdings, "{shelves}\nN,NEW FIC A,NEW FIC Z"), "matilda")
+    == ["F Overlooked prefix read as FIC DAH"]
+}
+
+test "the 100 in a bare ODA 100 is a Dewey number, unless it's written as a volume" {
+  (label, row) = each(
+    ("ODA 100", "N Overlooked prefix read as 100"),
+    ("ODA v.100", "F1 Swapped letters read as DOA V 100"),
+  )
+  library = library_in(
+    "call number,title,author,status\n{label},One Piece,Eiichiro Oda,in",
+    "shelf,first,last\nN,000,199\nF1,A,M\nF2,N,Z",
+  )
+  expect list_to_check(library, "piece") == [row]
+}
+
+test "two letters of a surname are taken for a prefix if a range starts with them" {
+  (label, row) =
+    each(("DA R", "F3 Overlooked prefix read as R"), ("DAH R", "F1 Swapped letters read as ADH R"))
+  library = library_in(
+    "call number,title,author,status\n{label},Matilda,Roald Dahl,in",
+    "shelf,first,last\nF1,A,C\nF2,DA R,M\nF3,N,Z",
+  )
+  expect list_to_check(library, "matilda") == [row]
+}

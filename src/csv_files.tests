@@ -1,4 +1,5 @@
-import ./helpers { call }
+import ./helpers { call, library_in }
+import ./screens { rows_after }
 
 const header = "call number,title,author,status\n"
 
@@ -114,6 +115,16 @@ test "a mistake in the shelves is reported with its line" {
   expect shelves_mistake("A,641.6,641.59") == "2: shelf A ends before it starts"
   expect shelves_mistake("B,650,799\nA,600,699") == "2: shelf B overlaps shelf A, on line 3"
   expect shelves_mistake("A,600,699\nA,700,799") == "3: there's already a shelf A, on line 2"
+}
+
+test "a range with no prefix can't span a collection, but can be given as two" {
+  expect shelves_mistake("F,HILL,KING\nK,J 000,J 999") == "3: shelf K overlaps shelf F, on line 2"
+
+  library = library_in(
+    "{header}KING,Carrie,,in\nJ 500,Stars,,in\nHILL,Horns,,in",
+    "shelf,first,last\nF1,HILL,I\nF2,JA,KING\nK,J 000,J 999",
+  )
+  expect rows_after(library, "")[4..7] == ["F1 HILL Horns", "K J 500 Stars", "F2 KING Carrie"]
 }
 
 test "a shelf's first author and first title are optional, together or apart" {

@@ -149,3 +149,28 @@ test "a row for a gap has its book's label as it was written" {
   expect list_to_check(library, "runes")[1]
     == "B Overlooked prefix read as 429 FOX, before 430,5 Orr"
 }
+
+test "a short last call number hides the gaps that it takes in" {
+  holdings = """
+    call number,title,author,status
+    FIC ELI,Middlemarch,George Eliot,in
+    FIC LE,The Boat,Nam Le,in
+    FIC LEE,Go Set a Watchman,Harper Lee,in
+    FIC LEM,Solaris,Stanislaw Lem,in
+    """
+  shelves = """
+    shelf,first,last
+    F0,FIC A,FIC K
+    F1,FIC L,FIC LE
+    F2,FIC LEA,FIC LEE
+    F3,FIC LEM,FIC Z
+    """
+  expect list_to_check(library_in(holdings, shelves), "middlemarch")
+    == ["F1 Swapped letters read as FIC LEI"]
+
+  with_longer_end = shelves.replace("F1,FIC L,FIC LE", "F1,FIC L,FIC LE Z")
+  expect list_to_check(library_in(holdings, with_longer_end), "middlemarch") == [
+    "F2 Swapped letters read as FIC LEI, after FIC LEE",
+    "F3 Swapped letters read as FIC LEI, before FIC LEM",
+  ]
+}

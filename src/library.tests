@@ -18,6 +18,11 @@ test "a search ignores case, accents, apostrophes and the spacing of initials" {
   expect titles_found("J.R.R. Tolkien") == ["The Hobbit"]
 }
 
+test "a quote or a slash in a search has to be in the title or the author, but a dash needn't" {
+  expect titles_found(each(`"Matilda"`, "Matilda / Roald Dahl")).is_empty()
+  expect titles_found("Matilda - Roald Dahl") == ["Matilda"]
+}
+
 test "an empty search finds every book" {
   expect titles_found("").size == sample_library().books.size
 }
@@ -49,4 +54,21 @@ test "books with one call number are listed by author, and then by title" {
   expect rows[4..11].map(
     row => row.trim_prefix("F FIC LEE ").trim_suffix(" in").trim_suffix(" Ann Lee")
   ) == ["Zebra", "An Ember", "Émile", "New York", "Newark", "The", "Theft"]
+}
+
+test "a co-author or dates move a book, whatever the order in the file" {
+  authors: List<Str> = [
+    "James Patterson and Maxine Paetro",
+    "Ann Patchett",
+    "James Patterson",
+    "Patterson, James, 1947-",
+  ]
+  var holdings = "call number,title,author,status\n", unwritten = copy authors
+  while not unwritten.is_empty() {
+    author = unwritten.remove(each(0..unwritten.size))
+    holdings += "FIC PAT,Novel,\"{author}\",in\n"
+  }
+
+  library = library_in(holdings, "shelf,first,last")
+  expect library.standing().map(id => library.books[id].author[..]) == authors
 }
