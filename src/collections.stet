@@ -1,4 +1,5 @@
-// Which collection a book is in, by its own label or a misread one.
+// Which words of a label are prefixes, and so which collection a book is in. The label may be its
+// own or a misread one.
 import unicode
 import ./call_number { CallNumber, Part }
 import ./filing { Position }
@@ -6,6 +7,10 @@ import ./shelves { Shelves }
 
 // The fewest letters that can stand for a longer surname.
 const shortest_abbreviation = 3
+
+// What follows a label's prefixes. It's nothing, a number as in J 641.5, or a word as in FIC DAH.
+// The index of that number or word is also how many prefixes there are.
+pub type Shape = prefix_alone | number_at(Size) | word_at(Size)
 
 // `has_number` is whether a number comes straight after the prefixes, as in J 641.5.
 pub data Collection { prefixes: List<Part>, has_number: Bool }
@@ -23,14 +28,19 @@ pub fn of(position: Position, shelves: Shelves) -> Collection {
 
   claim (result.prefixes.size == call.parts.size) == is_prefix_alone(position, shelves)
 
-  (parts, size) = (position.call.parts, prefix_size(position, shelves))
-  Collection { prefixes: parts[..size], has_number: size < parts.size and parts[size].is_number() }
+  parts = position.call.parts
+  match shape_of(position, shelves) {
+    :prefix_alone => Collection { prefixes: parts, has_number: false }
+    :number_at(at) => Collection { prefixes: parts[..at], has_number: true }
+    :word_at(at) => Collection { prefixes: parts[..at], has_number: false }
+  }
 }
 
 // Its first number is written like a Dewey number, and can't be a volume that ends a novel's label.
 pub spec fn has_dewey_number(call: CallNumber) -> Bool {
   at = call.parts.find_where(part => part.is_number()) else return false
-  is_dewey(call.words(), at)
+  words = call.words()
+  (at == 0 or (words[at].cut('.').0.size == 3 and words[at - 1] is not "V" | "VOL"))
     and (at < 2 or at + 1 < call.parts.size or not call.parts[at].fraction.is_empty())
 }
 
@@ -42,28 +52,51 @@ pub spec fn is_prefix_alone(position: Position, shelves: Shelves) -> Bool {
   }
 }
 
-// How many words name the collection. That's all those before a Dewey number. Without one, they
-// stop short of the word that names the author. Ahead of that, only the shelves can tell the
-// collection in "J FIC DAHL" from the start of the name in "FIC LE GUIN".
-fn prefix_size(position: Position, shelves: Shelves) -> Size {
-  claim result < position.call.parts.size or result == 1  // One word may be a prefix alone.
-  claim every part in position.call.parts[..result] { not part.is_number() }
-
-  call = position.call
-  last = call.parts.size - 1
-  author_at = find_author(position)
-  if call.parts.find_where(part => part.is_number()) is some(at) and is_dewey(call.words(), at) {
-    // The label alone can't tell the volume in "FIC ODA 100" from the class in "J REF 100".
-    may_be_volume = at == last and at >= 2 and call.parts[at].fraction.is_empty()
-    may_have_author = author_at is not none or shelves.has_prefix(call.parts[0].letters)
-    if not (may_be_volume and may_have_author) { return at }
+// Follows "Which words are prefixes" in README.md.
+pub fn shape_of(position: Position, shelves: Shelves) -> Shape {
+  claim match result {
+    :prefix_alone => position.call.parts.size == 1 and not position.call.parts[0].is_number()
+    :number_at(at) | :word_at(at) => at < position.call.parts.size
+      and every part in position.call.parts[..at] { not part.is_number() }
   }
 
-  if last == 0 and author_at is none and shelves.has_prefix(call.parts[0].letters) { return 1 }
+  parts = position.call.parts
+  author_at = find_author(position)
+  if find_dewey_number(position.call, author_at, shelves) is some(at) { return :number_at(at) }
+  if parts.size == 1 and author_at is none and shelves.has_prefix(parts[0].letters) {
+    return :prefix_alone
+  }
 
-  for at, part in call.parts[..last] {
-    is_prefix = shelves.has_prefix(part.letters) or shelves.has_collection(call.parts[..at + 1])
-    if at == author_at or part.is_number() or not is_prefix { return at }
+  at = count_prefixes(parts, author_at, shelves)
+  if parts[at].is_number() { :number_at(at) } else { :word_at(at) }
+}
+
+// Only a label's first number can be a Dewey number. Any other is a volume or a year.
+fn find_dewey_number(call: CallNumber, author_at: Size?, shelves: Shelves) -> Size? {
+  at = try call.parts.find_where(part => part.is_number())
+  if at == 0 { return at }
+
+  words = call.words()
+  has_three_digits = words[at].cut('.').0.size == 3
+  if not has_three_digits or words[at - 1] is "V" | "VOL" { return none }
+
+  // The label alone can't tell the volume in "FIC ODA 100" from the class in "J REF 100".
+  ends_several_words = at >= 2 and at == call.parts.size - 1 and call.parts[at].fraction.is_empty()
+  is_volume =
+    ends_several_words and (author_at is not none or shelves.has_prefix(call.parts[0].letters))
+  if is_volume { none } else { at }
+}
+
+// With no Dewey number, the prefixes stop short of the word that names the author, or else of the
+// last word. Ahead of that, only the shelves can tell the collection in "J FIC DAHL" from the start
+// of the name in "FIC LE GUIN".
+fn count_prefixes(parts: [Part], author_at: Size?, shelves: Shelves) -> Size {
+  last = parts.size - 1
+  for at, part in parts[..last] {
+    if at == author_at or part.is_number() { return at }
+    if not (shelves.has_prefix(part.letters) or shelves.has_collection(parts[..at + 1])) {
+      return at
+    }
   }
 
   last
@@ -75,9 +108,4 @@ pub fn find_author(position: Position) -> Size? {
   position.call.words().find_last_where(word => {
     word == surname or (word.char_count() >= shortest_abbreviation and surname.starts_with(word))
   })
-}
-
-// A number is a volume or a year unless it comes first, or has three digits and doesn't follow V.
-fn is_dewey(words: [Text], at: Size) -> Bool {
-  at == 0 or (words[at].cut('.').0.size == 3 and words[at - 1] is not "V" | "VOL")
 }

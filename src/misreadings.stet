@@ -130,14 +130,14 @@ pub spec fn is_letter_swap(right: [Char], wrong: [Char]) -> Bool {
   }
 }
 
-pub fn swapped_letters(author: [Char]) -> List<Spelling> {
-  claim every wrong: Spelling { result.has(wrong) == is_letter_swap(author, wrong) }
+pub fn swapped_letters(word: [Char]) -> List<Spelling> {
+  claim every wrong: Spelling { result.has(wrong) == is_letter_swap(word, wrong) }
 
   var found = List<Spelling>()
-  for place in reverse 1..min(author.size, 3) {
-    (first, second) = (author[place - 1], author[place])
+  for place in reverse 1..min(word.size, 3) {
+    (first, second) = (word[place - 1], word[place])
     if first != second and unicode.is_letter(first) and unicode.is_letter(second) {
-      found.push(swapped(author, place - 1, place))
+      found.push(swapped(word, place - 1, place))
     }
   }
 

@@ -1,6 +1,6 @@
 // The slips that a shelver could make with one book, and how each would have them file it.
 import ./call_number { CallNumber }
-import ./collections { Collection }
+import ./collections { Collection, Shape }
 import ./filing { Position }
 import ./library { Book, BookId, Library }
 import ./misreadings { Spelling }
@@ -99,12 +99,9 @@ pub fn for_book(library: Library, id: BookId) -> List<Slip> {
 
   call = library.books[id].call
   words = call.words()
-  collection = library.collection_of(id)
-  (start, has_number) = (collection.prefixes.size, collection.has_number)
-  if start == call.parts.size { return other_parts(library, id) }  // It's a prefix alone.
-
-  var slips = all_misreadings(words, start, has_number).filter_map(found => apply(found, words))
-  if has_number { slips += missed_points(library.books, call, start) }
+  shape = collections.shape_of(library.books[id].position(), library.shelves)
+  var slips = all_misreadings(words, shape).filter_map(found => apply(found, words))
+  if shape is :number_at(at) { slips += missed_points(library.books, call, at) }
   other_parts(library, id) + slips.sorted_by(slip => Int(slip.kind))
 }
 
@@ -208,49 +205,78 @@ fn other_parts(library: Library, id: BookId) -> List<Slip> {
   slips
 }
 
-// The words are `start` prefixes, then perhaps a number, and then the author.
+// The words are `start` prefixes, and then perhaps a number. Letters are swapped in the next one,
+// which needn't be the word that names the author.
 spec fn is_one_slip(misreading: Misreading, words: [Text], start: Int, has_number: Bool) -> Bool {
-  at = misreading.at
-  if at >= words.size { return false }
+  is_overlooked(misreading, words, start)
+    or (has_number and has_wrong_digits(misreading, words, start))
+    or has_wrong_letters(misreading, words, if has_number { start + 1 } else { start })
+}
+
+spec fn is_overlooked(misreading: Misreading, words: [Text], prefixes: Int) -> Bool {
+  misreading.kind is :overlooked_prefix
+    and misreading.at < min(prefixes, words.size)
+    and misreading.word.size == 0
+}
+
+spec fn has_wrong_digits(misreading: Misreading, words: [Text], at: Int) -> Bool {
+  if misreading.at != at or at >= words.size { return false }
   (right, wrong) = (words[at].chars.remaining(), misreading.word)
-  is_number = has_number and at == start
-  is_author = at == if has_number { start + 1 } else { start }
   match misreading.kind {
-    :overlooked_prefix => at < start and wrong.size == 0
-    :swapped_digits => is_number and misreadings.is_digit_swap(right, wrong)
-    :ignored_decimals => is_number and misreadings.is_without_decimals(right, wrong)
-    :skipped_digit => is_number and misreadings.is_digit_skip(right, wrong)
-    :look_alike_digit => is_number and misreadings.is_look_alike(right, wrong)
-    :swapped_letters => is_author and misreadings.is_letter_swap(right, wrong)
-    :only_the_label | :missed_point_late | :missed_point_early => false
+    :swapped_digits => misreadings.is_digit_swap(right, wrong)
+    :ignored_decimals => misreadings.is_without_decimals(right, wrong)
+    :skipped_digit => misreadings.is_digit_skip(right, wrong)
+    :look_alike_digit => misreadings.is_look_alike(right, wrong)
+    else => false
   }
 }
 
-fn all_misreadings(words: [Text], start: Size, has_number: Bool) -> List<Misreading> {
-  require start < words.size
+spec fn has_wrong_letters(misreading: Misreading, words: [Text], at: Int) -> Bool {
+  misreading.kind is :swapped_letters
+    and misreading.at == at
+    and at < words.size
+    and misreadings.is_letter_swap(words[at].chars.remaining(), misreading.word)
+}
+
+fn all_misreadings(words: [Text], shape: Shape) -> List<Misreading> {
   claim every misreading: Misreading {
-    result.has(misreading) == is_one_slip(misreading, words, start, has_number)
+    result.has(misreading) == match shape {
+      :prefix_alone => false
+      :number_at(at) => is_one_slip(misreading, words, at, true)
+      :word_at(at) => is_one_slip(misreading, words, at, false)
+    }
   }
 
-  var found = List<Misreading>()
-  for at in 0..start {
-    found.push(Misreading { kind: :overlooked_prefix, at, word: [] })
+  match shape {
+    :prefix_alone => []
+    :number_at(at) => of_prefixes(words, at) + of_digits(words, at) + of_letters(words, at + 1)
+    :word_at(at) => of_prefixes(words, at) + of_letters(words, at)
   }
+}
 
-  if has_number {
-    number = words[start].char_list()
-    found += of_word(:swapped_digits, start, misreadings.swapped_digits(number))
-    found += of_word(:ignored_decimals, start, misreadings.ignored_decimals(number))
-    found += of_word(:skipped_digit, start, misreadings.skipped_digits(number))
-    found += of_word(:look_alike_digit, start, misreadings.look_alike_digits(number))
-  }
+fn of_prefixes(words: [Text], count: Size) -> List<Misreading> {
+  require count < words.size
+  claim every found: Misreading { result.has(found) == is_overlooked(found, words, count) }
 
-  author_at = if has_number { start + 1 } else { start }
-  if words.get(author_at) is some(author) {
-    found += of_word(:swapped_letters, author_at, misreadings.swapped_letters(author.char_list()))
-  }
+  List.filled_by(count, at => Misreading { kind: :overlooked_prefix, at, word: [] })
+}
 
-  found
+fn of_digits(words: [Text], at: Size) -> List<Misreading> {
+  claim every found: Misreading { result.has(found) == has_wrong_digits(found, words, at) }
+
+  number = words[at].char_list()
+  of_word(:swapped_digits, at, misreadings.swapped_digits(number))
+    + of_word(:ignored_decimals, at, misreadings.ignored_decimals(number))
+    + of_word(:skipped_digit, at, misreadings.skipped_digits(number))
+    + of_word(:look_alike_digit, at, misreadings.look_alike_digits(number))
+}
+
+// A label may end at its number, and then it has no letters to swap.
+fn of_letters(words: [Text], at: Size) -> List<Misreading> {
+  claim every found: Misreading { result.has(found) == has_wrong_letters(found, words, at) }
+
+  word = words.get(at) else return []
+  of_word(:swapped_letters, at, misreadings.swapped_letters(word.char_list()))
 }
 
 fn of_word(kind: Kind, at: Size, spellings: [Spelling]) -> List<Misreading> {
