@@ -10,7 +10,7 @@ pub type Screen = list | book(BookId) | places(Places)
 // The other shelves to check for a book.
 pub data Places { book: BookId, suggestions: Frozen<List<Suggestion>>, selected: Size = 0 }
 
-// The state is copied for each key, so its large parts are frozen.
+// The state is copied for each key, so its large fields are frozen.
 pub type App {
   pub readonly library: Frozen<Library>,
   pub readonly longest_label: Size,
@@ -18,7 +18,7 @@ pub type App {
   pub readonly screen: Screen = :list,
   pub readonly query: Text? = none,  // none while browsing
   pub readonly listed: Frozen<List<BookId>>,
-  pub selected: Size = 0,  // a position in `listed`
+  pub selected: Size = 0,  // an index in `listed`
   browsed: Size = 0,       // during a search, what `selected` was before it
 }
   // Whatever keys were pressed, the list is the one for browsing, or for the search that's shown.
@@ -98,6 +98,6 @@ pub fn App.go_back(edit self) {
   }
 }
 
-pub fn App.select_place(edit self, position: Size) {
-  if edit @screen is :places(places) { places.selected = position }
+pub fn App.select_place(edit self, row: Size) {
+  if edit @screen is :places(places) { places.selected = row }
 }

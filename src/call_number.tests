@@ -81,11 +81,11 @@ table Word | text: Str {
 
 test "any punctuation between words parts them as a space does" (words: List<(Break, Word)>) {
   var punctuated = "REF", spaced = "REF"
-  for (gap, word) in words {
+  for (separator, word) in words {
     // A comma between digits would be a decimal point, so that one has a space after it.
     is_between_digits = punctuated[punctuated.size - 1].is_digit() and word.text[0].is_digit()
-    punctuated += if gap == ',' and is_between_digits { ", " } else { "{gap}" }
-    punctuated += word.text.replace(" ", "{gap}")
+    punctuated += if separator == ',' and is_between_digits { ", " } else { "{separator}" }
+    punctuated += word.text.replace(" ", "{separator}")
     spaced += " {word.text}"
   }
 

@@ -78,12 +78,12 @@ fn add_words(edit key: Text, text: Str) {
 
 // Returns the word, which is empty if there's none, and what follows it.
 fn first_word(text: Str) -> (Str, Str) {
-  (_, start) = unicode.split_prefix_where(text, parts_words)
-  unicode.split_prefix_where(start, char => not parts_words(char))
+  (_, start) = unicode.split_prefix_where(text, separates_words)
+  unicode.split_prefix_where(start, char => not separates_words(char))
 }
 
 // Looking a character up is slow, so ASCII is settled first.
-fn parts_words(char: Char) -> Bool {
+fn separates_words(char: Char) -> Bool {
   if Int(char) < 128 { return char is not 'a'..='z' | '0'..='9' }
   char.is_space() or unicode.is_punctuation_or_symbol(char)
 }

@@ -56,9 +56,9 @@ table Word   | text: Str | number: Int | letters: Str {
 type Words = List<Word> where it.size <= 3
 data Work { author: Words, has_comma: Bool, title: Words }
 
-fn Work.rank(self, gap: Str) -> Rank {
+fn Work.rank(self, separator: Str) -> Rank {
   author = @author.map(word => word.text).join(" ") + if @has_comma { "," } else { "" }
-  Rank.of(author, @title.map(word => word.text).join(gap))
+  Rank.of(author, @title.map(word => word.text).join(separator))
 }
 
 fn compared(words: [Word]) -> List<(Int, Text)> {

@@ -1,9 +1,9 @@
 // The books to look for on either side of a place on a shelf.
 import ./library { BookId, Library }
 
-// A place just before the book at position `gap`, or after the last book. Where no shelf covers the
-// place, `shelf` is none, and the books of every shelf count as its neighbors.
-pub data Spot { shelf: Size?, gap: Size }
+// A place just before the book at `index` in `Library.books`, or after the last book. Where no
+// shelf covers the place, `shelf` is none, and the books of every shelf count as its neighbors.
+pub data Spot { shelf: Size?, index: Size }
 
 // Both lists are in shelf order.
 pub data Landmarks { left: List<BookId>, right: List<BookId> }
@@ -11,7 +11,7 @@ pub data Landmarks { left: List<BookId>, right: List<BookId> }
 pub fn proper_spot(library: Library, id: BookId) -> Spot {
   claim result.shelf == library.shelves.find(library.books[id].position())
 
-  Spot { shelf: library.homes[id], gap: id }
+  Spot { shelf: library.homes[id], index: id }
 }
 
 // The books that should be standing around `spot`, apart from the one that's being sought.
@@ -22,12 +22,12 @@ pub fn around(library: Library, spot: Spot, sought: BookId) -> Landmarks {
   }
 
   // Each side has just the books that should be there, in order.
-  claim lists_landmarks(result.left, library, spot.shelf, sought, 0, spot.gap)
-  claim lists_landmarks(result.right, library, spot.shelf, sought, spot.gap, library.books.size)
+  claim lists_landmarks(result.left, library, spot.shelf, sought, 0, spot.index)
+  claim lists_landmarks(result.right, library, spot.shelf, sought, spot.index, library.books.size)
 
   Landmarks {
-    left: between(library, spot.shelf, sought, 0, spot.gap),
-    right: between(library, spot.shelf, sought, spot.gap, library.books.size),
+    left: between(library, spot.shelf, sought, 0, spot.index),
+    right: between(library, spot.shelf, sought, spot.index, library.books.size),
   }
 }
 

@@ -34,7 +34,7 @@ pub fn Book.position(self) -> Position { Position { call: @call, rank: @rank } }
 
 pub fn Book.is_before(self, other: Book) -> Bool { @position().is_before(other.position()) }
 
-// A book's position in `Library.books`.
+// A book's index in `Library.books`.
 pub type BookId = Size
 
 pub type Library {

@@ -96,7 +96,7 @@ fn Label.misreadings(self) -> List<(Kind, Label)> {
 // A shelf starts at each of these too, so that the shelves know every prefix.
 const last_shelves: [Str; 5] = ["DVD ZZ", "E ZZ", "FIC ZZ", "HOR ZZ", "J ZZ"]
 
-// Each book's title is its position in `novels`.
+// Each book's title is its index in `novels`.
 fn library_of(novels: [Novel]) -> Library {
   labels = novels.map(novel => (novel.label().text(), novel.starts_shelf))
     + last_shelves.map(label => ("{label}", true))
@@ -161,7 +161,7 @@ test "a novel's list to check goes by its real prefixes, however the ranges are 
 ) {
   library = library_of(novels)
   labels =
-    library.books.map(book => novels[book.title.to_int() else panic("it's a position")].label())
+    library.books.map(book => novels[book.title.to_int() else panic("it's an index")].label())
   for id in 0..labels.size {
     expect suggestions.for_book(library, id) == expected_list(library, labels, id)
   }

@@ -37,7 +37,7 @@ test "the books on both sides of an inner shelf stand together" {
   expect rows.has("█│ NES │║ PIC ║│ PRA │█")
 }
 
-test "a slip can lead to the part of a shelf that follows an inner one" {
+test "a slip can lead to the stretch of a shelf that follows an inner one" {
   rows = rows_after(library_with_inner_shelf(), "/cross\r\r")
   expect rows[4] == "F1 Swapped letters read as FIC PTA"
   expect rows[6] == "1 of 1. Shelf F1: FIC N to FIC P"
@@ -64,7 +64,7 @@ test "one call number is browsed over several shelves" {
   }
 }
 
-test "a book is drawn among its own shelf's part of the call number" {
+test "a book is drawn among its own shelf's share of the call number" {
   expect rows_after(patterson(), "/jester\r")[2]
     == "Shelf F2: FIC PAT (Patterson, James; Cross) to FIC PAT"
   expect spines_after(patterson(), "/jester\r") == ["Cross", "_"]
@@ -89,7 +89,7 @@ test "the sample has a call number on three shelves" {
   expect spines_after(sample_library(), "/jester\r") == ["Cross", "_", "Kiss the Girls"]
 }
 
-test "a shelf is still listed when its part of the call number is all on loan" {
+test "a shelf is still listed when its share of the call number is all on loan" {
   holdings = patterson_holdings
     .replace(`James",in`, `James",on loan`)
     .replace("Sail,James Patterson,in", "Sail,James Patterson,on loan")

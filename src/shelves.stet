@@ -218,12 +218,12 @@ pub proof fn only_later_shelves_make_holes(
   prove shelves.all[at].covers(b.call)
   if shelves.all[at].starts_after(b) {
     prove a.call.parts == b.call.parts
-    parts_are_in_shelf_order(shelves, a, b)
+    shares_are_in_shelf_order(shelves, a, b)
   }
 }
 
 // One call number's books take its shelves in order, and identical copies are never parted.
-pub proof fn parts_are_in_shelf_order(shelves: Shelves, a: Position, b: Position) {
+pub proof fn shares_are_in_shelf_order(shelves: Shelves, a: Position, b: Position) {
   require a.call.parts == b.call.parts, not b.is_before(a)
   claim (shelves.find(a) is none) == (shelves.find(b) is none)
   claim if shelves.find(a) is some(earlier) and shelves.find(b) is some(later) { earlier <= later }

@@ -43,7 +43,7 @@ pub fn Slip.collection(self, library: Library, id: BookId) -> Collection {
   collections.of(@position_of(library.books[id]), library.shelves)
 }
 
-// A wrong spelling of the word at position `at` in a call number. It's empty if it was overlooked.
+// A wrong spelling of the word at index `at` in a call number. It's empty if it was overlooked.
 data Misreading { kind: Kind, at: Size, word: Spelling }
 
 pub spec fn are_likeliest_first(slips: [Slip]) -> Bool {
@@ -70,7 +70,7 @@ pub fn for_book(library: Library, id: BookId) -> List<Slip> {
   claim are_likeliest_first(result)
 
   // Each slip is the book's own call number with one word misread in the way that it names, or a
-  // missed decimal point, or another shelf's part of the call number. None is left out.
+  // missed decimal point, or another shelf's share of the call number. None is left out.
   claim every slip: Slip {
     result.has(slip)
       == ((not is_prefix_alone and any misreading: Misreading {
@@ -78,7 +78,7 @@ pub fn for_book(library: Library, id: BookId) -> List<Slip> {
           and apply(misreading, own_words) == slip
       })
         or (is_numbered and is_missed_point(slip, library.books, own, prefixes))
-        or is_other_part(slip, library, id))
+        or is_other_share(slip, library, id))
   }
 
   // With no Dewey number, an overlooked prefix is ahead of the word that names the author, however
@@ -94,20 +94,20 @@ pub fn for_book(library: Library, id: BookId) -> List<Slip> {
 
   claim if is_prefix_alone { result.all(slip => slip.kind is :only_the_label) }
   claim every slip in result { has_no_absent_neighbor(slip, library.books) }
-  claim lead_to_every_part(result, library, id)
-  claim parts_are_in_order(result, library)
+  claim lead_to_every_share(result, library, id)
+  claim shares_are_in_order(result, library)
 
   call = library.books[id].call
   words = call.words()
   shape = collections.shape_of(library.books[id].position(), library.shelves)
   var slips = all_misreadings(words, shape).filter_map(found => apply(found, words))
   if shape is :number_at(at) { slips += missed_points(library.books, call, at) }
-  other_parts(library, id) + slips.sorted_by(slip => Int(slip.kind))
+  other_shares(library, id) + slips.sorted_by(slip => Int(slip.kind))
 }
 
-// A shelver who reads only the label may use any shelf that has a part of its call number. The
-// slip's neighbor is the last book of that part, whether or not it's in.
-spec fn is_other_part(slip: Slip, library: Library, id: BookId) -> Bool {
+// A shelver who reads only the label may use any shelf that has a share of its call number. The
+// slip's neighbor is the last book of that share, whether or not it's in.
+spec fn is_other_share(slip: Slip, library: Library, id: BookId) -> Bool {
   own = library.books.get(id) else return false
   last = slip.neighbor else return false
   slip.kind is :only_the_label
@@ -121,16 +121,16 @@ spec fn is_other_part(slip: Slip, library: Library, id: BookId) -> Bool {
 }
 
 // Each other shelf where a book with the same call number belongs has a slip that leads there.
-pub spec fn lead_to_every_part(slips: [Slip], library: Library, id: BookId) -> Bool {
+pub spec fn lead_to_every_share(slips: [Slip], library: Library, id: BookId) -> Bool {
   id < library.books.size and every other, book in library.books {
     if book.call.parts == library.books[id].call.parts
         and library.homes[other] != library.homes[id] {
-      has_part(slips, library, library.homes[other])
+      has_share(slips, library, library.homes[other])
     }
   }
 }
 
-spec fn has_part(slips: [Slip], library: Library, shelf: Size?) -> Bool {
+spec fn has_share(slips: [Slip], library: Library, shelf: Size?) -> Bool {
   any slip in slips {
     slip.kind is :only_the_label
       and slip.neighbor is some(last)
@@ -140,27 +140,27 @@ spec fn has_part(slips: [Slip], library: Library, shelf: Size?) -> Bool {
 }
 
 // The slips for reading only the label come in shelf order.
-pub spec fn parts_are_in_order(slips: [Slip], library: Library) -> Bool {
+pub spec fn shares_are_in_order(slips: [Slip], library: Library) -> Bool {
   every i in 0..slips.size {
     if slips[i].kind is :only_the_label {
       slips[i].neighbor is not none and every j in 0..i {
-        part_shelf(slips[j], library) <= part_shelf(slips[i], library)
+        share_shelf(slips[j], library) <= share_shelf(slips[i], library)
       }
     }
   }
 }
 
 // The shelf of the slip's neighbor, or -1 if there's none.
-spec fn part_shelf(slip: Slip, library: Library) -> Int {
+spec fn share_shelf(slip: Slip, library: Library) -> Int {
   last = slip.neighbor else return -1
   home = library.homes.get(last) else return -1
   home else -1
 }
 
-fn other_parts(library: Library, id: BookId) -> List<Slip> {
-  claim every slip: Slip { result.has(slip) == is_other_part(slip, library, id) }
-  claim lead_to_every_part(result, library, id)
-  claim parts_are_in_order(result, library)
+fn other_shares(library: Library, id: BookId) -> List<Slip> {
+  claim every slip: Slip { result.has(slip) == is_other_share(slip, library, id) }
+  claim lead_to_every_share(result, library, id)
+  claim shares_are_in_order(result, library)
 
   call = library.books[id].call
   start = library.books.partition_point(book => book.call.is_before(call))
@@ -169,7 +169,7 @@ fn other_parts(library: Library, id: BookId) -> List<Slip> {
   prove every i in start..end {
     every j in start..i { (library.homes[j] else -1) <= (library.homes[i] else -1) }
   } by {
-    shelves.parts_are_in_shelf_order(
+    shelves.shares_are_in_shelf_order(
       library.shelves,
       library.books[j].position(),
       library.books[i].position(),
@@ -180,7 +180,7 @@ fn other_parts(library: Library, id: BookId) -> List<Slip> {
   for other in start..end {
     invariant every slip: Slip {
       slips.has(slip)
-        == (is_other_part(slip, library, id) and slip.neighbor is some(last) and last < other)
+        == (is_other_share(slip, library, id) and slip.neighbor is some(last) and last < other)
     }
 
     invariant every i in 0..slips.size {
@@ -191,13 +191,13 @@ fn other_parts(library: Library, id: BookId) -> List<Slip> {
 
     invariant every earlier in start..other {
       library.homes[earlier] == library.homes[id]
-        or has_part(slips, library, library.homes[earlier])
+        or has_share(slips, library, library.homes[earlier])
         or (other < end and library.homes[earlier] == library.homes[other])
     }
 
     home = library.homes[other]
-    ends_part = other + 1 == end or library.homes[other + 1] != home
-    if ends_part and home != library.homes[id] {
+    ends_share = other + 1 == end or library.homes[other + 1] != home
+    if ends_share and home != library.homes[id] {
       slips.push(Slip { kind: :only_the_label, filed_as: call, neighbor: other })
     }
   }
@@ -329,7 +329,7 @@ fn text_of(chars: [Char]) -> Text {
 // A shelver who takes the digits after the point for a whole number sees .5945 as more than .86.
 // Coming from the right, they put the book after the first one that seems smaller, and coming from
 // the left, before the first one that seems larger. It's a slip if that book is on the wrong side.
-// `at` is the number's position in `call`.
+// `at` is the number's index in `call`.
 spec fn is_missed_point(slip: Slip, books: [Book], call: CallNumber, at: Size) -> Bool {
   id = slip.neighbor else return false
   book = books.get(id) else return false

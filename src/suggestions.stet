@@ -4,7 +4,7 @@ import ./landmarks { Spot }
 import ./library { BookId, Library }
 import ./slips { Slip }
 
-// `shelf` is a position in `Shelves.all`. There's an `edge` if the slip falls in a gap beside it.
+// `shelf` is an index in `Shelves.all`. There's an `edge` if the slip falls in a gap beside it.
 pub data Suggestion { shelf: Size, slip: Slip, edge: Edge? = none }
 
 // The slip leads straight to the shelf, or into a gap with one of that shelf's books at an edge.
@@ -141,7 +141,7 @@ spec fn are_in_order(places: [Suggestion]) -> Bool {
 
 fn places_after_each(candidates: [Slip], library: Library, id: BookId) -> List<Suggestion> {
   proved require slips.are_likeliest_first(candidates)
-  proved require slips.parts_are_in_order(candidates, library)
+  proved require slips.shares_are_in_order(candidates, library)
   claim every place: Suggestion {
     result.has(place) == (candidates.has(place.slip) and leads_there(place, library, id))
   }
@@ -174,18 +174,18 @@ pub fn Suggestion.spot(self, library: Library, sought: BookId) -> Spot {
   require sought < library.books.size
   require if @slip.neighbor is some(other) { other < library.books.size }
   require if @edge is some(edge) { edge.book < library.books.size }
-  claim result.shelf == @shelf and result.gap <= library.books.size
+  claim result.shelf == @shelf and result.index <= library.books.size
 
   // The books ahead of the place are just those that the shelver would have passed.
   claim every id, book in library.books {
-    (id < result.gap) == match (@edge, @slip.neighbor) {
+    (id < result.index) == match (@edge, @slip.neighbor) {
       (some(edge), _) => id < edge.book or (id == edge.book and edge.side is :after)
       (none, some(other)) => id < other or (id == other and @slip.kind is not :missed_point_early)
       (none, none) => not @slip.position_of(library.books[sought]).is_before(book.position())
     }
   }
 
-  gap = match (@edge, @slip.neighbor) {
+  index = match (@edge, @slip.neighbor) {
     (some(edge), _) => if edge.side is :before { edge.book } else { edge.book + 1 }
     (none, some(other)) => if @slip.kind is :missed_point_early { other } else { other + 1 }
     (none, none) => {
@@ -194,5 +194,5 @@ pub fn Suggestion.spot(self, library: Library, sought: BookId) -> Spot {
     }
   }
 
-  Spot { shelf: @shelf, gap }
+  Spot { shelf: @shelf, index }
 }

@@ -51,7 +51,7 @@ test "after a missed decimal point, the book is on the right side of its neighbo
   library = library_of(labels, ["641.3-641.4", "641.5-641.5", "641.6-641.9"])
   id = book_titled(library, labels[0])
   spots = for_book(library, id).map(found => found.spot(library, id))
-  expect spots == [Spot { shelf: 2, gap: 5 }, Spot { shelf: 0, gap: 0 }]
+  expect spots == [Spot { shelf: 2, index: 5 }, Spot { shelf: 0, index: 0 }]
 }
 
 test "a missed decimal point leads to the shelf of the very book at which it stops" {

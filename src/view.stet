@@ -120,7 +120,7 @@ fn suggestion_table(app: App, places: Places, screen_width: Size, max_rows: Size
   shelves = app.library.shelves.all
   longest = places.suggestions.map(found => tui.display_width(shelves[found.shelf].name)).max()
     else panic("the table is shown only if there are suggestions")
-  beside_slip = screen_width - slip_width - 5  // 5 for the margins, the gaps and the scroll bar
+  beside_slip = screen_width - slip_width - 5  // 5 for the margins, the spacing and the scroll bar
   name_width = width_for_names(longest, beside_slip, screen_width)
   columns = [
     ui.TableColumn { title: "Check", width: :fixed(name_width) },
@@ -241,8 +241,8 @@ fn shortened(name: Str, columns: Size) -> Text {
   start + name[end_at..]
 }
 
-fn shelf_sign(library: Library, position: Size?) -> Text {
-  shelf = library.shelves.all[position else return "No shelf's range covers this call number."]
+fn shelf_sign(library: Library, index: Size?) -> Text {
+  shelf = library.shelves.all[index else return "No shelf's range covers this call number."]
   given = shelf.start.given()
   start = if given.is_empty() { "" } else { " ({given.join("; ")})" }
   "Shelf {shelf.name}: {shelf.first.label}{start} to {shelf.last.label}"
