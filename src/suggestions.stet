@@ -2,6 +2,7 @@
 import ./gaps { Edge }
 import ./landmarks { Spot }
 import ./library { BookId, Library }
+import ./only_the_label
 import ./slips { Slip }
 
 // `shelf` is an index in `Shelves.all`. There's an `edge` if the slip falls in a gap beside it.
@@ -141,7 +142,7 @@ spec fn are_in_order(places: [Suggestion]) -> Bool {
 
 fn places_after_each(candidates: [Slip], library: Library, id: BookId) -> List<Suggestion> {
   proved require slips.are_likeliest_first(candidates)
-  proved require slips.shares_are_in_order(candidates, library)
+  proved require only_the_label.shares_are_in_order(candidates, library)
   claim every place: Suggestion {
     result.has(place) == (candidates.has(place.slip) and leads_there(place, library, id))
   }
