@@ -2,6 +2,7 @@
 import ./gaps { Edge }
 import ./landmarks { Spot }
 import ./library { BookId, Library }
+import ./missed_points
 import ./only_the_label
 import ./slips { Slip }
 
@@ -64,7 +65,10 @@ pub fn for_book(library: Library, id: BookId) -> List<Suggestion> {
   }
 
   // Nobody is told to look beside a book that isn't there, or beside the missing book itself.
-  claim every found in result { slips.has_no_absent_neighbor(found.slip, library.books) }
+  claim every found in result {
+    missed_points.has_no_absent_neighbor(found.slip, library.books)
+  }
+
   claim every found in result {
     if found.edge is some(edge) {
       edge.book != id
