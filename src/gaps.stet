@@ -1,25 +1,19 @@
 // Where a shelver puts a book down when no range covers the call number that they read.
 import ./call_number { CallNumber }
 import ./collections { Collection }
+import ./landmarks { Beside }
 import ./library { BookId, Library }
 
-pub table Side | word: Str {
-  after        | "after"
-  before       | "before"
-}
-
-// The place just after the last book ahead of a gap, or just before the first one beyond it.
-pub data Edge { side: Side, book: BookId }
-
 // The edges of the gap that `call` is in, where the book `sought` could have been put by a shelver
-// who took it to be in `collection`.
+// who took it to be in `collection`. An edge is just after the last book ahead of the gap, or just
+// before the first one beyond it.
 pub fn edges(
   library: Library,
   call: CallNumber,
   collection: Collection,
   sought: BookId,
-) -> List<Edge> {
-  claim every edge: Edge {
+) -> List<Beside> {
+  claim every edge: Beside {
     result.has(edge) == is_edge(edge, library, call, collection, sought)
   }
 
@@ -30,8 +24,8 @@ pub fn edges(
   nearest(library, call, sought).filter(edge => library.collection_of(edge.book) == collection)
 }
 
-fn nearest(library: Library, call: CallNumber, sought: BookId) -> List<Edge> {
-  claim every edge: Edge { result.has(edge) == is_nearest(edge, library, call, sought) }
+fn nearest(library: Library, call: CallNumber, sought: BookId) -> List<Beside> {
+  claim every edge: Beside { result.has(edge) == is_nearest(edge, library, call, sought) }
   claim result.size <= 2
   claim if result.size == 2 { result[0].side is :after and result[1].side is :before }
 
@@ -52,13 +46,13 @@ fn nearest(library: Library, call: CallNumber, sought: BookId) -> List<Edge> {
 
   at = shelved.partition_point(id => library.books[id].call.is_before(call))
   prove every i in 0..shelved.size { library.books[shelved[i]].call.is_before(call) == (i < at) }
-  var found = List<Edge>()
+  var found = List<Beside>()
   if shelved[..at].last_where(id => id != sought) is some(book) {
-    found.push(Edge { side: :after, book })
+    found.push(Beside { side: :after, book })
   }
 
   if shelved[at..].first_where(id => id != sought) is some(book) {
-    found.push(Edge { side: :before, book })
+    found.push(Beside { side: :before, book })
   }
 
   found
@@ -66,7 +60,7 @@ fn nearest(library: Library, call: CallNumber, sought: BookId) -> List<Edge> {
 
 // A side counts only if its book is in the same collection.
 pub spec fn is_edge(
-  edge: Edge,
+  edge: Beside,
   library: Library,
   call: CallNumber,
   collection: Collection,
@@ -76,7 +70,7 @@ pub spec fn is_edge(
 }
 
 // Its book is the nearest on that side that the shelver would see.
-spec fn is_nearest(edge: Edge, library: Library, call: CallNumber, sought: BookId) -> Bool {
+spec fn is_nearest(edge: Beside, library: Library, call: CallNumber, sought: BookId) -> Bool {
   books = library.books
   is_seen(library, edge.book, sought) and match edge.side {
     :after => books[edge.book].call.is_before(call) and every later in edge.book + 1..books.size {

@@ -1,10 +1,9 @@
-import ./filing { Position }
 import ./helpers { book_titled, library_in, library_of }
 import ./screens { down, list_to_check, rows_after, spines_after }
 
-fn edges_after(library: Library, misread: Str, sought: BookId) -> List<Edge> {
+fn edges_after(library: Library, misread: Str, sought: BookId) -> List<Beside> {
   call = helpers.call(misread)
-  position = Position { call, rank: library.books[sought].rank }
+  position = library.books[sought].position_as(call)
   edges(library, call, collections.of(position, library.shelves), sought)
 }
 
@@ -47,7 +46,7 @@ test "a side counts only if its book is in the same collection" {
 
 test "another collection isn't passed over" {
   library = library_of(["HILL", "ADAMS", "FIC LEE", "SMITH"], ["A-D", "FIC A-FIC Z", "S-Z"])
-  expect edges_after(library, "IHLL", 2) == [Edge { side: :before, book: 3 }]
+  expect edges_after(library, "IHLL", 2) == [Beside { side: :before, book: 3 }]
 }
 
 // Each range ends at its last book, so there's a gap after it.

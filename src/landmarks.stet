@@ -5,6 +5,14 @@ import ./library { BookId, Library }
 // shelf covers the place, `shelf` is none, and the books of every shelf count as its neighbors.
 pub data Spot { shelf: Size?, index: Size }
 
+pub table Side | word: Str {
+  after        | "after"
+  before       | "before"
+}
+
+// The place just after a book, or just before it.
+pub data Beside { side: Side, book: BookId }
+
 // Both lists are in shelf order.
 pub data Landmarks { left: List<BookId>, right: List<BookId> }
 

@@ -32,6 +32,9 @@ pub fn Book.new(
 
 pub fn Book.position(self) -> Position { Position { call: @call, rank: @rank } }
 
+// Where it would stand if its label were read as `call`. It keeps its own author and title.
+pub fn Book.position_as(self, call: CallNumber) -> Position { Position { call, rank: @rank } }
+
 pub fn Book.is_before(self, other: Book) -> Bool { @position().is_before(other.position()) }
 
 // A book's index in `Library.books`.

@@ -1,6 +1,6 @@
 // The slips of misreading a label: one of its words is overlooked, or is read wrongly.
 import ./call_number { CallNumber }
-import ./collections { Shape }
+import ./collections { Collection, Shape }
 import ./library { BookId, Library }
 import ./misreadings { Spelling }
 import ./slips { Kind, Slip }
@@ -8,14 +8,37 @@ import ./slips { Kind, Slip }
 // A wrong spelling of the word at index `at` in a call number. It's empty if it was overlooked.
 pub data Misreading { kind: Kind, at: Size, word: Spelling }
 
+pub fn for_label(words: [Text], shape: Shape) -> List<Slip> {
+  claim every slip: Slip {
+    result.has(slip) == match shape {
+      :prefix_alone => false
+      :number_at(at) => is_misread_label(slip, words, at, true)
+      :word_at(at) => is_misread_label(slip, words, at, false)
+    }
+  }
+
+  all_misreadings(words, shape).filter_map(found => apply(found, words))
+}
+
+// The collection that the book `id` is taken to be in, when a slip of this kind has it read as
+// `misread`. Swapped letters never change its prefixes, even if they happen to spell one.
+pub fn collection_of(library: Library, id: BookId, kind: Kind, misread: CallNumber) -> Collection {
+  claim if kind is :swapped_letters { result == library.collection_of(id) }
+
+  if kind is :swapped_letters { return library.collection_of(id) }
+  collections.of(library.books[id].position_as(misread), library.shelves)
+}
+
+// The slip is this label, with one word misread in the way that it names.
+pub spec fn is_misread_label(slip: Slip, words: [Text], start: Int, has_number: Bool) -> Bool {
+  any misreading: Misreading {
+    is_one_slip(misreading, words, start, has_number) and apply(misreading, words) == slip
+  }
+}
+
 // The words are `start` prefixes, and then perhaps a number. Letters are swapped in the next one,
 // which needn't be the word that names the author.
-pub spec fn is_one_slip(
-  misreading: Misreading,
-  words: [Text],
-  start: Int,
-  has_number: Bool,
-) -> Bool {
+spec fn is_one_slip(misreading: Misreading, words: [Text], start: Int, has_number: Bool) -> Bool {
   is_overlooked(misreading, words, start)
     or (has_number and has_wrong_digits(misreading, words, start))
     or has_wrong_letters(misreading, words, if has_number { start + 1 } else { start })
@@ -46,7 +69,7 @@ spec fn has_wrong_letters(misreading: Misreading, words: [Text], at: Int) -> Boo
     and misreadings.is_letter_swap(words[at].chars.remaining(), misreading.word)
 }
 
-pub fn all_misreadings(words: [Text], shape: Shape) -> List<Misreading> {
+fn all_misreadings(words: [Text], shape: Shape) -> List<Misreading> {
   claim every misreading: Misreading {
     result.has(misreading) == match shape {
       :prefix_alone => false
@@ -97,11 +120,14 @@ fn of_word(kind: Kind, at: Size, spellings: [Spelling]) -> List<Misreading> {
 
 // Returns none if the slip makes a number too large to be a call number.
 pub fn apply(misreading: Misreading, words: [Text]) -> Slip? {
-  claim if result is some(slip) { slip.kind == misreading.kind and slip.neighbor is none }
-  claim result?.filed_as == CallNumber.read(misread_words(misreading, words).join(" "))
+  spec misread = CallNumber.read(misread_words(misreading, words).join(" "))
+  claim (result is none) == (misread is none)
+  claim if result is some(slip) {
+    slip.kind == misreading.kind and slip.outcome is :read_as(call) and call == misread
+  }
 
   label = misread_words(misreading, words).join(" ")
-  Slip { kind: misreading.kind, filed_as: try CallNumber.read(label) }
+  Slip { kind: misreading.kind, outcome: :read_as(try CallNumber.read(label)) }
 }
 
 fn misread_words(misreading: Misreading, words: [Text]) -> List<Text> {

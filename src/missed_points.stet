@@ -1,6 +1,7 @@
 // The slip of missing a decimal point. A shelver who takes the digits after the point for a whole
 // number sees .5945 as more than .86.
 import ./call_number { CallNumber }
+import ./landmarks { Beside }
 import ./library { Book }
 import ./slips { Slip }
 
@@ -8,13 +9,14 @@ import ./slips { Slip }
 // coming from the left, before the first one that seems larger. It's a slip if that book is on the
 // wrong side. `at` is the number's index in `call`.
 pub spec fn is_missed_point(slip: Slip, books: [Book], call: CallNumber, at: Size) -> Bool {
-  id = slip.neighbor else return false
+  :beside(place) = slip.outcome else return false
+  id = place.book
   book = books.get(id) else return false
-  book.call == slip.filed_as and match slip.kind {
-    :missed_point_late => call.is_before(book.call)
+  match (slip.kind, place.side) {
+    (:missed_point_late, :after) => call.is_before(book.call)
       and stops_from_right(book, call, at)
       and every later in id + 1..books.size { not stops_from_right(books[later], call, at) }
-    :missed_point_early => book.call.is_before(call)
+    (:missed_point_early, :before) => book.call.is_before(call)
       and stops_from_left(book, call, at)
       and every earlier in 0..id { not stops_from_left(books[earlier], call, at) }
     else => false
@@ -24,10 +26,9 @@ pub spec fn is_missed_point(slip: Slip, books: [Book], call: CallNumber, at: Siz
 // The book at which a missed decimal point stops is one that's in.
 pub spec fn has_no_absent_neighbor(slip: Slip, books: [Book]) -> Bool {
   slip.kind is not :missed_point_late | :missed_point_early
-    or (slip.neighbor is some(id)
-      and id < books.size
-      and books[id].call == slip.filed_as
-      and books[id].status is :checked_in)
+    or (slip.outcome is :beside(place)
+      and place.book < books.size
+      and books[place.book].status is :checked_in)
 }
 
 pub fn for_number(books: [Book], call: CallNumber, at: Size) -> List<Slip> {
@@ -39,12 +40,14 @@ pub fn for_number(books: [Book], call: CallNumber, at: Size) -> List<Slip> {
   var slips = List<Slip>()
   if books.find_last_where(book => stops_from_right(book, call, at)) is some(last)
       and call.is_before(books[last].call) {
-    slips.push(Slip { kind: :missed_point_late, filed_as: books[last].call, neighbor: last })
+    place = Beside { side: :after, book: last }
+    slips.push(Slip { kind: :missed_point_late, outcome: :beside(place) })
   }
 
   if books.find_where(book => stops_from_left(book, call, at)) is some(first)
       and books[first].call.is_before(call) {
-    slips.push(Slip { kind: :missed_point_early, filed_as: books[first].call, neighbor: first })
+    place = Beside { side: :before, book: first }
+    slips.push(Slip { kind: :missed_point_early, outcome: :beside(place) })
   }
 
   slips

@@ -179,7 +179,7 @@ pub fn proper_sides(copies: [Copy], sought: Copy) -> Sides {
 }
 
 // `edge` is blank unless the slip falls in a gap, and is then "after" or "before" and a title.
-pub data Place { shelf: Text, kind: Kind, filed_as: Text, edge: Text = "", sides: Sides }
+pub data Place { shelf: Text, kind: Kind, named_label: Text, edge: Text = "", sides: Sides }
 
 // The other shelves to check, likeliest first.
 pub fn places(copies: [Copy], sought: Copy) -> List<Place> {
@@ -210,7 +210,7 @@ fn put_down(kind: Kind, stand_in: Copy, sought: Copy, copies: [Copy]) -> List<Pl
       or (one.order() == stand_in.order() and kind is not :missed_point_early)
   })
 
-  [Place { shelf: shelves[shelf].0, kind, filed_as: stand_in.label.text(), sides: near }]
+  [Place { shelf: shelves[shelf].0, kind, named_label: stand_in.label.text(), sides: near }]
 }
 
 // Beside the nearest book on each side that's standing on a shelf, if it's in the same collection.
@@ -226,7 +226,7 @@ fn beside_gap(kind: Kind, misread: Label, sought: Copy, copies: [Copy]) -> List<
     found.push(Place {
       shelf: shelves[book.shelf() else panic("it has one")].0,
       kind,
-      filed_as: misread.text(),
+      named_label: misread.text(),
       edge: "{word} {book.title}",
       sides: sides(copies, sought, book.shelf(), one => one.label.key() < misread.key()),
     })

@@ -1,8 +1,9 @@
 // Libraries with no Dewey numbers, whose ranges are written from whichever books start and end each
 // shelf. Each label is put together from its parts, so its prefixes are known without splitting it.
+import ./call_number { CallNumber }
 import ./filing { Position }
-import ./gaps { Edge }
 import ./helpers { call }
+import ./landmarks { Beside }
 import ./library { Book, BookId, Library }
 import ./model
 import ./slips { Kind, Slip }
@@ -122,8 +123,7 @@ fn library_of(novels: [Novel]) -> Library {
 fn expected_list(library: Library, labels: [Label], id: BookId) -> List<Suggestion> {
   var list = List<Suggestion>()
   for (kind, misread) in labels[id].misreadings() {
-    slip = Slip { kind, filed_as: call(misread.text()) }
-    for place in places_after(slip, library, id) {
+    for place in places_after(kind, call(misread.text()), library, id) {
       if place.edge is some(edge) and labels[edge.book].prefixes != misread.prefixes { continue }
       if place.shelf != library.homes[id] and list.all(listed => listed.shelf != place.shelf) {
         list.push(place)
@@ -135,17 +135,18 @@ fn expected_list(library: Library, labels: [Label], id: BookId) -> List<Suggesti
 }
 
 // The slip's shelf, or else both sides of its gap, whatever their collections.
-fn places_after(slip: Slip, library: Library, id: BookId) -> List<Suggestion> {
-  position = Position { call: slip.filed_as, rank: library.books[id].rank }
+fn places_after(kind: Kind, misread: CallNumber, library: Library, id: BookId) -> List<Suggestion> {
+  slip = Slip { kind, outcome: :read_as(misread) }
+  position = Position { call: misread, rank: library.books[id].rank }
   if library.shelves.find(position) is some(shelf) { return [Suggestion { shelf, slip }] }
 
-  var earlier: Edge? = none, later: Edge? = none
+  var earlier: Beside? = none, later: Beside? = none
   for book, other in library.books {
     if book == id { continue }
-    if other.call.is_before(slip.filed_as) {
-      earlier = Edge { side: :after, book }
+    if other.call.is_before(misread) {
+      earlier = Beside { side: :after, book }
     } else if later is none {
-      later = Edge { side: :before, book }
+      later = Beside { side: :before, book }
     }
   }
 

@@ -1,15 +1,20 @@
 // The slip of reading only the label. If a call number fills several shelves, each has a share of
 // its books, and a shelver who doesn't read the author and the title may add to any of them.
+import ./landmarks { Beside }
 import ./library { BookId, Library }
 import ./shelves
 import ./slips { Slip }
 
-// The slip's neighbor is the last book of another shelf's share, whether or not it's in.
+// The book that the slip leaves the missing one just after.
+spec fn follows(slip: Slip) -> BookId? {
+  if slip.outcome is :beside(place) and place.side is :after { place.book } else { none }
+}
+
+// The slip follows the last book of another shelf's share, whether or not that's in.
 pub spec fn is_other_share(slip: Slip, library: Library, id: BookId) -> Bool {
   own = library.books.get(id) else return false
-  last = slip.neighbor else return false
+  last = follows(slip) else return false
   slip.kind is :only_the_label
-    and slip.filed_as == own.call
     and last < library.books.size
     and library.books[last].call.parts == own.call.parts
     and library.homes[last] != library.homes[id]
@@ -31,7 +36,7 @@ pub spec fn lead_to_every_share(slips: [Slip], library: Library, id: BookId) -> 
 spec fn has_share(slips: [Slip], library: Library, shelf: Size?) -> Bool {
   any slip in slips {
     slip.kind is :only_the_label
-      and slip.neighbor is some(last)
+      and follows(slip) is some(last)
       and last < library.books.size
       and library.homes[last] == shelf
   }
@@ -41,16 +46,16 @@ spec fn has_share(slips: [Slip], library: Library, shelf: Size?) -> Bool {
 pub spec fn shares_are_in_order(slips: [Slip], library: Library) -> Bool {
   every i in 0..slips.size {
     if slips[i].kind is :only_the_label {
-      slips[i].neighbor is not none and every j in 0..i {
+      follows(slips[i]) is not none and every j in 0..i {
         share_shelf(slips[j], library) <= share_shelf(slips[i], library)
       }
     }
   }
 }
 
-// The shelf of the slip's neighbor, or -1 if there's none.
+// The shelf of the book that the slip follows, or -1 if there's none.
 spec fn share_shelf(slip: Slip, library: Library) -> Int {
-  last = slip.neighbor else return -1
+  last = follows(slip) else return -1
   home = library.homes.get(last) else return -1
   home else -1
 }
@@ -78,13 +83,13 @@ pub fn other_shares(library: Library, id: BookId) -> List<Slip> {
   for other in start..end {
     invariant every slip: Slip {
       slips.has(slip)
-        == (is_other_share(slip, library, id) and slip.neighbor is some(last) and last < other)
+        == (is_other_share(slip, library, id) and follows(slip) is some(last) and last < other)
     }
 
     invariant every i in 0..slips.size {
-      slips[i].neighbor is some(last)
+      follows(slips[i]) is some(last)
         and start <= last < other
-        and every j in 0..i { slips[j].neighbor is some(earlier) and earlier < last }
+        and every j in 0..i { follows(slips[j]) is some(earlier) and earlier < last }
     }
 
     invariant every earlier in start..other {
@@ -96,7 +101,8 @@ pub fn other_shares(library: Library, id: BookId) -> List<Slip> {
     home = library.homes[other]
     ends_share = other + 1 == end or library.homes[other + 1] != home
     if ends_share and home != library.homes[id] {
-      slips.push(Slip { kind: :only_the_label, filed_as: call, neighbor: other })
+      place = Beside { side: :after, book: other }
+      slips.push(Slip { kind: :only_the_label, outcome: :beside(place) })
     }
   }
 

@@ -1,14 +1,14 @@
 // The slips that a shelver could make with one book, and how each would have them file it.
 import ./call_number { CallNumber }
-import ./collections { Collection }
-import ./filing { Position }
-import ./library { Book, BookId, Library }
+import ./collections
+import ./landmarks { Beside }
+import ./library { BookId, Library }
 import ./misread_labels { Misreading }
 import ./missed_points
 import ./only_the_label
 
-// From the likeliest to the least likely. `outcome` goes before the slip's `filed_as`.
-pub table Kind       | title: Str             | outcome: Str {
+// From the likeliest to the least likely. `wording` goes before the slip's `named_call`.
+pub table Kind       | title: Str             | wording: Str {
   only_the_label     | "Read only the label"  | "anywhere among"
   overlooked_prefix  | "Overlooked prefix"    | "read as"
   missed_point_late  | "Missed decimal point" | "as a whole number, it follows"
@@ -20,28 +20,33 @@ pub table Kind       | title: Str             | outcome: Str {
   look_alike_digit   | "Look-alike digit"     | "read as"
 }
 
-// A slip either misreads the call number as `filed_as`, or leaves the book beside a `neighbor`,
-// whose call number that is.
-pub data Slip { kind: Kind, filed_as: CallNumber, neighbor: BookId? = none }
+// A slip either has the book filed by a misread call number, or leaves it beside another book.
+pub type Outcome = read_as(CallNumber) | beside(Beside)
+
+pub data Slip { kind: Kind, outcome: Outcome }
 
 // The shelf that the book `id` ends up on.
 pub fn Slip.shelf(self, library: Library, id: BookId) -> Size? {
-  if @neighbor is some(other) { return library.homes[other] }
-  library.shelves.find(@position_of(library.books[id]))
+  match @outcome {
+    :read_as(misread) => library.shelves.find(library.books[id].position_as(misread))
+    :beside(place) => library.homes[place.book]
+  }
 }
 
-// A book whose call number is misread keeps its own author and title.
-pub fn Slip.position_of(self, book: Book) -> Position {
-  Position { call: @filed_as, rank: book.rank }
-}
+// The call number that tells the librarian what happened to the book `id`.
+pub fn Slip.named_call(self, library: Library, id: BookId) -> read CallNumber {
+  // Reading only the label names the book's own, however its neighbor's is spelled.
+  claim result == match (@kind, @outcome) {
+    (:only_the_label, _) => library.books[id].call
+    (_, :read_as(misread)) => misread
+    (_, :beside(place)) => library.books[place.book].call
+  }
 
-// The collection that the book `id` is taken to be in. Swapped letters never change its prefixes,
-// even if they happen to spell one.
-pub fn Slip.collection(self, library: Library, id: BookId) -> Collection {
-  claim if @kind is :swapped_letters { result == library.collection_of(id) }
-
-  if @kind is :swapped_letters { return library.collection_of(id) }
-  collections.of(@position_of(library.books[id]), library.shelves)
+  if @kind is :only_the_label { return library.books[id].call }
+  match @outcome {
+    :read_as(misread) => misread
+    :beside(place) => library.books[place.book].call
+  }
 }
 
 pub spec fn are_likeliest_first(slips: [Slip]) -> Bool {
@@ -62,10 +67,8 @@ pub fn for_book(library: Library, id: BookId) -> List<Slip> {
   // missed decimal point, or another shelf's share of the call number. None is left out.
   claim every slip: Slip {
     result.has(slip)
-      == ((not is_prefix_alone and any misreading: Misreading {
-        misread_labels.is_one_slip(misreading, own_words, prefixes, is_numbered)
-          and misread_labels.apply(misreading, own_words) == slip
-      })
+      == ((not is_prefix_alone
+          and misread_labels.is_misread_label(slip, own_words, prefixes, is_numbered))
         or (is_numbered and missed_points.is_missed_point(slip, library.books, own, prefixes))
         or only_the_label.is_other_share(slip, library, id))
   }
@@ -89,10 +92,8 @@ pub fn for_book(library: Library, id: BookId) -> List<Slip> {
   claim only_the_label.shares_are_in_order(result, library)
 
   call = library.books[id].call
-  words = call.words()
   shape = collections.shape_of(library.books[id].position(), library.shelves)
-  var slips = misread_labels.all_misreadings(words, shape)
-    .filter_map(found => misread_labels.apply(found, words))
+  var slips = misread_labels.for_label(call.words(), shape)
   if shape is :number_at(at) { slips += missed_points.for_number(library.books, call, at) }
   only_the_label.other_shares(library, id) + slips.sorted_by(slip => Int(slip.kind))
 }

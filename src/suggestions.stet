@@ -1,13 +1,14 @@
 // The other shelves to check for a missing book.
-import ./gaps { Edge }
-import ./landmarks { Spot }
+import ./gaps
+import ./landmarks { Beside, Spot }
 import ./library { BookId, Library }
+import ./misread_labels
 import ./missed_points
 import ./only_the_label
-import ./slips { Slip }
+import ./slips { Outcome, Slip }
 
 // `shelf` is an index in `Shelves.all`. There's an `edge` if the slip falls in a gap beside it.
-pub data Suggestion { shelf: Size, slip: Slip, edge: Edge? = none }
+pub data Suggestion { shelf: Size, slip: Slip, edge: Beside? = none }
 
 // The slip leads straight to the shelf, or into a gap with one of that shelf's books at an edge.
 spec fn leads_there(found: Suggestion, library: Library, id: BookId) -> Bool {
@@ -16,10 +17,11 @@ spec fn leads_there(found: Suggestion, library: Library, id: BookId) -> Bool {
 }
 
 // The slip is a misread call number that no range covers, and this is an edge of its gap.
-spec fn is_put_down_at(edge: Edge, slip: Slip, library: Library, id: BookId) -> Bool {
-  slip.neighbor is none
-    and library.shelves.all.all(shelf => not shelf.covers(slip.filed_as))
-    and gaps.is_edge(edge, library, slip.filed_as, slip.collection(library, id), id)
+spec fn is_put_down_at(edge: Beside, slip: Slip, library: Library, id: BookId) -> Bool {
+  :read_as(misread) = slip.outcome else return false
+  collection = misread_labels.collection_of(library, id, slip.kind, misread)
+  library.shelves.all.all(shelf => not shelf.covers(misread))
+    and gaps.is_edge(edge, library, misread, collection, id)
 }
 
 // Returns the likeliest first.
@@ -47,7 +49,7 @@ pub fn for_book(library: Library, id: BookId) -> List<Suggestion> {
 
   // So is the shelf at each edge of a gap that a misreading leaves the book in.
   claim every slip in candidates {
-    every edge: Edge {
+    every edge: Beside {
       if is_put_down_at(edge, slip, library, id) {
         library.homes[edge.book] is some(shelf)
           and (shelf == home
@@ -95,7 +97,7 @@ pub fn for_book(library: Library, id: BookId) -> List<Suggestion> {
   }
 
   prove every slip in candidates {
-    every edge: Edge {
+    every edge: Beside {
       if is_put_down_at(edge, slip, library, id) {
         library.homes[edge.book] is some(shelf) and places.has(Suggestion { shelf, slip, edge })
       }
@@ -166,36 +168,41 @@ fn places_after(slip: Slip, library: Library, id: BookId) -> List<Suggestion> {
   }
 
   if slip.shelf(library, id) is some(shelf) { return [Suggestion { shelf, slip }] }
-  if slip.neighbor is not none { return [] }
-  gaps.edges(library, slip.filed_as, slip.collection(library, id), id).map(edge => Suggestion {
+  :read_as(misread) = slip.outcome else return []
+  collection = misread_labels.collection_of(library, id, slip.kind, misread)
+  gaps.edges(library, misread, collection, id).map(edge => Suggestion {
     shelf: library.homes[edge.book] else panic("a book at an edge has a shelf"),
     slip,
     edge,
   })
 }
 
+// How the book came to be on the shelf. After a slip into a gap, it was put beside another.
+fn Suggestion.outcome(self) -> Outcome {
+  if @edge is some(edge) { :beside(edge) } else { @slip.outcome }
+}
+
 // Where on the suggested shelf the book `sought` would have been put.
 pub fn Suggestion.spot(self, library: Library, sought: BookId) -> Spot {
   require sought < library.books.size
-  require if @slip.neighbor is some(other) { other < library.books.size }
-  require if @edge is some(edge) { edge.book < library.books.size }
+  require if @outcome() is :beside(place) { place.book < library.books.size }
   claim result.shelf == @shelf and result.index <= library.books.size
 
   // The books ahead of the place are just those that the shelver would have passed.
   claim every id, book in library.books {
-    (id < result.index) == match (@edge, @slip.neighbor) {
-      (some(edge), _) => id < edge.book or (id == edge.book and edge.side is :after)
-      (none, some(other)) => id < other or (id == other and @slip.kind is not :missed_point_early)
-      (none, none) => not @slip.position_of(library.books[sought]).is_before(book.position())
+    (id < result.index) == match (@edge, @slip.outcome) {
+      (some(place), _) | (none, :beside(place)) =>
+        id < place.book or (id == place.book and place.side is :after)
+      (none, :read_as(misread)) =>
+        not library.books[sought].position_as(misread).is_before(book.position())
     }
   }
 
-  index = match (@edge, @slip.neighbor) {
-    (some(edge), _) => if edge.side is :before { edge.book } else { edge.book + 1 }
-    (none, some(other)) => if @slip.kind is :missed_point_early { other } else { other + 1 }
-    (none, none) => {
-      misread = @slip.position_of(library.books[sought])
-      library.books.partition_point(book => not misread.is_before(book.position()))
+  index = match @outcome() {
+    :beside(place) => if place.side is :after { place.book + 1 } else { place.book }
+    :read_as(misread) => {
+      position = library.books[sought].position_as(misread)
+      library.books.partition_point(book => not position.is_before(book.position()))
     }
   }
 

@@ -7,8 +7,10 @@ import ./slips { Kind }
 // The suggestions for the first of these books.
 fn suggested(labels: [Str], ranges: [Str]) -> List<Text> {
   library = library_of(labels, ranges)
-  for_book(library, book_titled(library, labels[0])).map(found => {
-    "{library.shelves.all[found.shelf].name}: {found.slip.kind} {found.slip.filed_as.label}"
+  id = book_titled(library, labels[0])
+  for_book(library, id).map(found => {
+    named = found.slip.named_call(library, id)
+    "{library.shelves.all[found.shelf].name}: {found.slip.kind} {named.label}"
   })
 }
 
@@ -166,7 +168,7 @@ test "each book's places and landmarks agree with a model of a whole library" (h
     places = for_book(library, id).map(found => Place {
       shelf: library.shelves.all[found.shelf].name,
       kind: found.slip.kind,
-      filed_as: found.slip.filed_as.label,
+      named_label: found.slip.named_call(library, id).label,
       edge: found.edge.map(edge => "{edge.side.word} {library.books[edge.book].title}") else "",
       sides: sides_of(library, found.spot(library, id), id),
     })

@@ -134,13 +134,14 @@ fn suggestion_table(app: App, places: Places, screen_width: Size, max_rows: Size
     places.selected,
     height: :fixed(1 + min(places.suggestions.size, max_rows)),
     (row, column) => ui.label(
-      suggestion_text(app.library, places.suggestions[row], column, name_width)
+      suggestion_text(app.library, places.book, places.suggestions[row], column, name_width)
     ),
   )
 }
 
 fn suggestion_text(
   library: Library,
+  sought: BookId,
   suggestion: Suggestion,
   column: Size,
   name_width: Size,
@@ -150,9 +151,9 @@ fn suggestion_text(
     0 => shortened(library.shelves.all[suggestion.shelf].name, name_width)
     1 => slip.kind.title
     else => {
-      outcome = "{slip.kind.outcome} {slip.filed_as.label}"
-      edge = suggestion.edge else return outcome
-      "{outcome}, {edge.side.word} {library.books[edge.book].call.label}"
+      story = "{slip.kind.wording} {slip.named_call(library, sought).label}"
+      edge = suggestion.edge else return story
+      "{story}, {edge.side.word} {library.books[edge.book].call.label}"
     }
   }
 }
