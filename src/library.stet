@@ -47,12 +47,7 @@ pub type Library {
   pub readonly shelved: List<BookId>,  // the books that are in and have a shelf
   search_texts: List<Text>,  // each book's title and author, folded once and not at every key
 }
-  // The books are in call number order.
-  claim every i in 0..@books.size {
-    every j in i + 1..@books.size { not @books[j].call.is_before(@books[i].call) }
-  }
-
-  // Those with one call number are in order of author and title.
+  // The books are in order of call number, then of author, and then of title.
   claim every i in 0..@books.size {
     every j in i + 1..@books.size { not @books[j].is_before(@books[i]) }
   }
