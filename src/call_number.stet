@@ -1,7 +1,7 @@
 // Call numbers, such as "J 641.5945 ROS" and "FIC AUSTEN", and the order in which they're shelved.
 import scan
-import text_search
 import unicode
+import ./folding
 
 const digits = ascii_set("0123456789")
 const digits_and_slashes = ascii_set("0123456789/")
@@ -54,10 +54,8 @@ fn Part.begins_with(self, start: Part) -> Bool {
 pub fn CallNumber.words(self) -> List<Text> { split_words(@label) }
 
 fn split_words(label: Str) -> List<Text> {
-  folded = unicode.upper(text_search.fold(label))
-
-  // An apostrophe parts nothing, in O'BRIEN or in 641'.5.
-  plain = folded.replace("'", "").replace("’", "")
+  // This drops apostrophes, so one parts nothing, in O'BRIEN or in 641'.5.
+  plain = unicode.upper(folding.folded(label))
   var words = List<Text>(), scanner = scan.new(plain)
   loop {
     _ = scanner.eat_chars_while(char => not is_letter_or_digit(char))

@@ -57,6 +57,11 @@ test "naming the author ignores case, accents and apostrophes, and counts letter
   expect author_in("ЧЕ", "Антон Чехов") is none
 }
 
+test "a label and its author may each have any kind of apostrophe, or none" {
+  apostrophes = ["", "'", "’", "‘", "′"]
+  expect author_in("FIC O{each(apostrophes)}BRIEN", "Edna O{each(apostrophes)}Brien") == 1
+}
+
 fn prefixes_of(label: Str, author: Str) -> Text {
   collection_of(label, author).prefixes.map(part => part.letters).join(" ")
 }

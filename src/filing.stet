@@ -1,7 +1,7 @@
 // The order in which books stand: by call number, then by author, and then by title.
-import text_search
 import unicode
 import ./call_number { CallNumber }
+import ./folding { folded }
 
 // An author and a title, spelled so that alphabetical order is the order in which they're filed.
 pub type Rank {
@@ -45,12 +45,6 @@ pub proof fn order_is_consistent(a: Position, b: Position, c: Position) {
   claim not (a.is_before(b) and b.is_before(a))
   claim if a.is_before(c) { a.is_before(b) or b.is_before(c) }
   claim if a.call.is_before(b.call) { a.is_before(b) }
-}
-
-// Drops case, accents and apostrophes, so that O’Toole is "otoole".
-pub fn folded(text: Str) -> Text {
-  plain = text_search.fold(text)  // This makes every kind of apostrophe a plain one.
-  if plain.has('\'') { plain.replace("'", "") } else { plain }
 }
 
 fn add_author(edit key: Text, name: Str) {

@@ -3,6 +3,7 @@ import unicode
 import ./call_number { CallNumber }
 import ./collections { Collection }
 import ./filing { Position, Rank }
+import ./folding
 import ./shelves { Shelves }
 
 // `away` is for a book that isn't lent but isn't on its shelf either, such as one in transit.
@@ -79,7 +80,7 @@ pub fn Library.new(take books: List<Book>, take shelves: Shelves) -> Library {
   prove is_strict_weak_order(books, (a, b) => a.is_before(b))
   books.sort_with((a, b) => a.is_before(b))
   homes = books.map(book => shelves.find(book.position()))
-  search_texts = books.map(book => filing.folded("{book.title} {book.author}"))
+  search_texts = books.map(book => folding.folded("{book.title} {book.author}"))
   Library { shelved: shelved_of(books, homes), books, shelves, homes, search_texts }
 }
 
@@ -125,7 +126,7 @@ pub fn Library.standing(self) -> List<BookId> {
 
 // The books that have every word of the query in their title or author, whether or not they're in.
 pub fn Library.search(self, query: Str) -> List<BookId> {
-  folded = filing.folded(query)
+  folded = folding.folded(query)
   words = unicode.split_where(folded, is_word_break).filter(word => not word.is_empty())
   var ids = List<BookId>()
   for id, text in @search_texts {
