@@ -17,7 +17,13 @@ pub fn decode(bytes: [u8]) -> Str {
 pub fn read_holdings(text: Str) -> List<Book> {
   var books = List<Book>()
   columns: [Str; 4] = ["call number", "title", "author", "status"]
-  each_row(text, columns, optional: [], row => books.push(book_in(row)))
+  each_row(
+    text,
+    columns,
+    optional: [],
+    could_be_rows: holds_status,
+    row => books.push(book_in(row)),
+  )
 
   books
 }
@@ -33,7 +39,11 @@ fn book_in(row: Row) -> Book {
 
 pub fn read_shelves(text: Str, books: [Book]) -> Shelves {
   var all = List<Shelf>()
-  each_row(text, ["shelf", "first", "last"], optional: ["first author", "first title"], row => {
+  columns: [Str; 3] = ["shelf", "first", "last"]
+  optional: [Str; 2] = ["first author", "first title"]
+
+  // No word tells a row of shelves from prose, as a status does in the holdings.
+  each_row(text, columns, optional, could_be_rows: (_, _) => true, row => {
     all.push(shelf_in(row))
   }) catch mistake {
     check_authors(all, books)  // A mistake in an earlier row comes first.
@@ -79,11 +89,17 @@ data Row { line: Size, names: [Text], cells: [Text] }
 
 // Passes on each row that isn't blank, once the header is known to have these columns. The header
 // isn't left to `csv.named_reader`, which refuses a blank row that has too few cells.
-fn each_row(text: Str, columns: [Str], optional: [Str], handle: fn(Row) fails Mistake) {
+fn each_row(
+  text: Str,
+  columns: [Str],
+  optional: [Str],
+  could_be_rows: fn(Str, csv.Separator) -> Bool,
+  handle: fn(Row) fails Mistake,
+) {
   separator = separator_of(text, columns)
   var reader = csv.reader(text, separator)
   has_header = next_filled_row(edit reader)
-  if has_header { check_quotes(reader, separator, columns) }
+  if has_header { check_quotes(reader, separator, could_be_rows) }
   names: List<Text> = if has_header { reader.row.map(plain_words) } else { [] }
   check_header(names, columns, optional, if has_header { reader.line } else { 1 })
 
@@ -92,7 +108,7 @@ fn each_row(text: Str, columns: [Str], optional: [Str], handle: fn(Row) fails Mi
       fail Mistake { line: reader.line, message: "{csv.ErrorKind.wrong_cell_count.message()}" }
     }
 
-    check_quotes(reader, separator, columns)
+    check_quotes(reader, separator, could_be_rows)
     handle(Row { line: reader.line, names, cells: reader.row })
   }
 }
@@ -111,9 +127,13 @@ fn separator_of(text: Str, columns: [Str]) -> csv.Separator {
 
 // Two stray quotes in one column, such as ditto marks, are valid CSV for a cell that holds all the
 // rows between them. Its first line has the separators to finish one row, and its last has those to
-// start another. Any spare ones may be a title's own commas, but prose has those too. So in a file
-// whose rows have a status, such a cell is refused only if it holds one.
-fn check_quotes(reader: csv.Reader, separator: csv.Separator, columns: [Str]) {
+// start another. Any spare ones may be a title's own commas, but prose has those too. So such a
+// cell is refused only if its text `could_be_rows`.
+fn check_quotes(
+  reader: csv.Reader,
+  separator: csv.Separator,
+  could_be_rows: fn(Str, csv.Separator) -> Bool,
+) {
   for column, text in reader.row {
     (first_line, some(_)) = text.cut('\n') else continue
     last_line = text.cut_last('\n').1 else panic("it has a line break")
@@ -121,12 +141,13 @@ fn check_quotes(reader: csv.Reader, separator: csv.Separator, columns: [Str]) {
     spare_first = first_line.bytes.count(byte => byte == separator) - cells_after
     spare_last = last_line.bytes.count(byte => byte == separator) - column
     if spare_first < 0 or spare_last < 0 { continue }
-    if spare_first + spare_last == 0 or not columns.has("status") or holds_status(text, separator) {
+    if spare_first + spare_last == 0 or could_be_rows(text, separator) {
       fail Mistake { line: reader.line, message: "a quote here joins this row to a later one" }
     }
   }
 }
 
+// Every row of the holdings has a status, and prose seldom has one between its separators.
 fn holds_status(text: Str, separator: csv.Separator) -> Bool {
   text.lines().any(line => {
     line.split(separator).any(piece => status_named(plain_words(piece)) is not none)
