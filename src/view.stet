@@ -4,7 +4,7 @@ import extra/term_ui as ui
 import extra/tui { Style }
 import ./app { App, Places }
 import ./landmarks { Spot }
-import ./library { BookId, Library }
+import ./library { BookId, Library, Status }
 import ./spines
 import ./suggestions { Suggestion }
 
@@ -13,20 +13,41 @@ const heading = Style { bold: true, color: :cyan }
 // The rows that the list of suggestions leaves for its header and for the picture below it.
 const rows_beside_suggestions = 15
 
+// The longest slip's title, with a column to spare.
 const slip_width = 21
+
+// What a list of books has in place of a shelf's name, if no range covers the book.
+const no_shelf = "(none)"
+
+// A column of shelves always has room for that, and so for its own shorter title.
+const narrowest_name = no_shelf.size
+
+// The column of labels has room for its own title. It stops growing at about twice that, so that
+// one very long label doesn't take the titles' room in every row.
+const narrowest_label = BookColumn.call_number.title.size
+const widest_label = 24
+
+// "on loan" is the longest status, and is longer than its column's title.
+const status_width = Status.on_loan.label.size
 
 // The columns that a list of books can spare for a shelf's name, even on a narrow screen.
 const usual_name_width = 16
 
-table Column  | title: Str {
-  shelf       | "Shelf"
-  call_number | "Call number"
-  book_title  | "Title"
-  author      | "Author"
-  status      | "Status"
+table BookColumn | title: Str {
+  shelf          | "Shelf"
+  call_number    | "Call number"
+  book_title     | "Title"
+  author         | "Author"
+  status         | "Status"
 }
 
-const browse_columns: List<Column> = [:shelf, :call_number, :book_title, :author]
+const browse_columns: List<BookColumn> = [:shelf, :call_number, :book_title, :author]
+
+table SuggestionColumn | title: Str {
+  shelf                | "Check"
+  slip                 | "Slip"
+  what_happened        | "What happened"
+}
 
 // This runs again after every key, so the state changes only inside a handler.
 pub fn show(edit app: App) {
@@ -70,7 +91,7 @@ fn search_screen(edit app: App, query: Str, screen_width: Size) {
 
   ui.label("{app.listed.size.with_noun("book", "books")} found")
   ui.separator()
-  book_table(edit app, Column.all, screen_width)
+  book_table(edit app, BookColumn.all, screen_width)
   if ui.is_pressed(:escape, help: "back to the shelves") { app.go_back() }
   ui.key_help()
 }
@@ -122,35 +143,48 @@ fn suggestion_table(app: App, places: Places, screen_width: Size, max_rows: Size
     else panic("the table is shown only if there are suggestions")
   beside_slip = screen_width - slip_width - 5  // 5 for the margins, the spacing and the scroll bar
   name_width = width_for_names(longest, beside_slip, screen_width)
-  columns = [
-    ui.TableColumn { title: "Check", width: :fixed(name_width) },
-    ui.TableColumn { title: "Slip", width: :fixed(slip_width) },
-    ui.TableColumn { title: "What happened" },
-  ]
+  columns = SuggestionColumn.all
   ui.table_list(
     "places",
-    columns,
+    columns.map(column => ui.TableColumn {
+      title: column.title,
+      width: suggestion_width(column, name_width),
+    }),
     places.suggestions.size,
     places.selected,
     height: :fixed(1 + min(places.suggestions.size, max_rows)),
     (row, column) => ui.label(
-      suggestion_text(app.library, places.book, places.suggestions[row], column, name_width)
+      suggestion_text(
+        app.library,
+        places.book,
+        places.suggestions[row],
+        columns[column],
+        name_width,
+      )
     ),
   )
+}
+
+fn suggestion_width(column: SuggestionColumn, name_width: Size) -> ui.Length {
+  match column {
+    :shelf => :fixed(name_width)
+    :slip => :fixed(slip_width)
+    :what_happened => :fill
+  }
 }
 
 fn suggestion_text(
   library: Library,
   sought: BookId,
   suggestion: Suggestion,
-  column: Size,
+  column: SuggestionColumn,
   name_width: Size,
 ) -> Text {
   slip = suggestion.slip
   match column {
-    0 => shortened(library.shelves.all[suggestion.shelf].name, name_width)
-    1 => slip.kind.title
-    else => {
+    :shelf => shortened(library.shelves.all[suggestion.shelf].name, name_width)
+    :slip => slip.kind.title
+    :what_happened => {
       story = "{slip.kind.wording} {slip.named_call(library, sought).label}"
       edge = suggestion.edge else return story
       "{story}, {edge.side.word} {library.books[edge.book].call.label}"
@@ -178,7 +212,7 @@ fn shelf_picture(library: Library, id: BookId, spot: Spot, look: spines.Look, ca
   ui.canvas((edit frame) => spines.draw(edit frame, library, id, near, look, caption))
 }
 
-fn book_table(edit app: App, columns: [Column], screen_width: Size) {
+fn book_table(edit app: App, columns: [BookColumn], screen_width: Size) {
   name_width = width_for_names(app.longest_shelf_name, usual_name_width, screen_width)
   app.selected = ui.table_list(
     "books",
@@ -194,23 +228,23 @@ fn book_table(edit app: App, columns: [Column], screen_width: Size) {
 }
 
 // These go by the whole library, so that the columns don't shift as the list scrolls.
-fn column_width(app: App, column: Column, name_width: Size) -> ui.Length {
+fn column_width(app: App, column: BookColumn, name_width: Size) -> ui.Length {
   match column {
     :shelf => :fixed(name_width)
-    :call_number => :fixed(app.longest_label.clamp(11, 24))
+    :call_number => :fixed(app.longest_label.clamp(narrowest_label, widest_label))
     :book_title => :weighted(2)
     :author => :fill
-    :status => :fixed(7)
+    :status => :fixed(status_width)
   }
 }
 
-fn cell_text(library: Library, id: BookId, column: Column, name_width: Size) -> Text {
+fn cell_text(library: Library, id: BookId, column: BookColumn, name_width: Size) -> Text {
   book = library.books[id]
   match column {
     :shelf => if library.homes[id] is some(at) {
       shortened(library.shelves.all[at].name, name_width)
     } else {
-      "(none)"
+      no_shelf
     }
     :call_number => book.call.label
     :book_title => book.title
@@ -222,7 +256,7 @@ fn cell_text(library: Library, id: BookId, column: Column, name_width: Size) -> 
 // The width of a list's column of shelves. A name may take the `spare` columns, or a quarter of the
 // screen if that's more.
 fn width_for_names(longest: Size, spare: Int, screen_width: Size) -> Size {
-  wanted = max(min(longest, max(spare, screen_width / 4)), 6)
+  wanted = max(min(longest, max(spare, screen_width / 4)), narrowest_name)
 
   // The list would cut a wider one at its end. The margins, the scroll bar and a … take 4.
   min(wanted, max(screen_width - 4, 0))
