@@ -35,9 +35,6 @@ These are the ones that neither SPEC.md nor README.md gives.
 - At the start of a label, letters that touch digits are a prefix and a number, so a label that's
   only a mark, `S54`, stands after `S6`. `REF q641.5` has a mark and no number, so it stands apart
   from `REF q 641.5` and has no slips in its digits.
-- A number with three digits before any point is a Dewey number, unless it follows `v` or `vol`, or
-  it's a whole number that ends a label after a prefix and an author, or after several words of
-  which one names the author. So `FIC ODA no.100` and Oda's `ODA no.100` are novels.
 - Any number straight after the prefixes counts as a Dewey number in telling collections apart, so
   `J 92 LINCOLN` is in the collection of `J 641.5`.
 
@@ -61,8 +58,7 @@ These are the ones that neither SPEC.md nor README.md gives.
 - The row for reading only the label has the open book's label.
 
 ### The screens
-- A search finds the books that aren't in too, and shows their status. One that isn't in is drawn as
-  an outline when it's opened.
+- A book that isn't in is drawn as an outline when it's opened.
 - A search needs every word to be somewhere in the title or the author, and ignores case, accents
   and apostrophes. Any blank counts as a space. A search that's empty or only spaces is blank, even
   if another book has been selected in its list.
@@ -73,8 +69,8 @@ These are the ones that neither SPEC.md nor README.md gives.
 ### The files
 - The files are read once, at the start, and are never changed.
 - Cells are separated by commas, semicolons, tabs or bars, whichever the header has.
-- The first mistake in a file stops the program with exit code 1. An unknown status, a blank title
-  and a missing call number are mistakes. A blank author or a blank row isn't.
+- Only the first mistake is reported, with exit code 1. An unknown status, a blank title and a
+  missing call number are mistakes. A blank author or a blank row isn't.
 - A line that isn't UTF-8 is reported ahead of any other mistake in its file.
 - The first author that a shelf's first title needs may be blank. If no book has it, that's reported
   ahead of any overlap that it causes.

@@ -1,14 +1,62 @@
 # Where Is That Book
 
-The catalog says that a book is in, but it isn't on its shelf. This terminal program browses a
-library in call number order, draws the book among the spines that should stand beside it, and lists
-the other shelves where one slip by a shelver would have put it.
+The catalog says that a book is in, but it isn't on its shelf. This terminal program helps a
+librarian to find it. It draws the book among the spines that should stand beside it, and lists the
+other shelves where one slip by a shelver would have put it.
+
+The first three sections are all that you need on your first day. [The fine points](#the-fine-points)
+give the exact rules, and [Limits](#limits) says what to do if an answer looks wrong. The last two
+sections say [what's proved](#whats-proved) and [what's only tested](#whats-only-tested).
+
+## Try it
+In this folder, build the program and start it with the sample library:
 
     stet build
     tmp/main sample/holdings.csv sample/shelves.csv
 
-Type `/hazan` and Enter to see where that book belongs, and Enter again for the shelves to check.
-Try `/jester` for a call number that fills several shelves.
+Suppose that a visitor can't find Marcella Hazan's cookbook. Type `/hazan`, and press Enter twice. A
+terminal of 80 columns and 24 rows then shows this:
+
+```text
+ Essentials of Classic Italian Cooking, by Marcella Hazan
+ Call number 641.5945 HAZ. The catalog says that it's in.
+ ──────────────────────────────────────────────────────────────────────────────
+ Check  Slip                  What happened
+ B4     Missed decimal point  as a whole number, it follows 641.86 SAF        ┃
+ B1     Swapped digits        read as 614.5945 HAZ                            ┃
+ A3     Swapped digits        read as 461.5945 HAZ                            ┃
+ B2     Ignored decimals      read as 641 HAZ                                 ┃
+ A4     Look-alike digit      read as 541.5945 HAZ
+ ──────────────────────────────────────────────────────────────────────────────
+ 1 of 6. Shelf B4: 641.6 to 699
+       ┌───────┐         ┌───────┐
+      █│  The  │┌───────┐│Dessert│┌╌╌╌╌╌╌╌╌╌╌┐┌────────────┐┌──────┐█
+      █│ River ││ Flour ││Person │╎Essentials╎│ The Life-  ││ Good │█
+      █│Cottage││ Water ││       │╎of Classic╎│  Changing  ││  to  │█
+      █│ Meat  ││ Salt  ││       │╎ Italian  ╎│  Magic of  ││Great │█
+      █│ Book  ││ Yeast ││       │╎ Cooking  ╎│ Tidying Up ││      │█
+      █│       ││       ││       │╎          ╎│            ││      │█
+      █│641.66 ││641.815││641.86 │╎ 641.5945 ╎│    648     ││658.4 │█
+      █│  FEA  ││  FOR  ││  SAF  │╎   HAZ    ╎│    KON     ││ COL  │█
+      █└───────┘└───────┘└───────┘└╌╌╌╌╌╌╌╌╌╌┘└────────────┘└──────┘█
+ ▀▀▀▀▀▀▀▀▀▀▀▀▀▀▀▀▀▀▀▀▀▀▀▀▀▀▀▀▀▀▀▀▀▀▀▀▀▀▀▀▀▀▀▀▀▀▀▀▀▀▀▀▀▀▀▀▀▀▀▀▀▀▀▀▀▀▀▀▀▀▀▀▀▀▀▀▀▀
+                                  ▲ look here
+ escape back  q quit
+```
+
+The book belongs on shelf B3, but the likeliest other place is on B4, just after Dessert Person. A
+shelver who missed the decimal point would have taken .5945 for more than .86. Press `q` to quit.
+
+## Finding a missing book
+1. Press `/`, and type some words of the title or the author. A search finds every book and shows
+   its status, so you can see if it's on loan. Choose the book with Up and Down.
+2. Press Enter to see its shelf, and the spines that should stand on each side of it. Look there
+   first. Those neighbors are its **landmarks**, and a book that's on loan or away is never one.
+3. Press Enter again for the other shelves to check, with the likeliest first. Each row names the
+   **slip**, which is the one mistake that would have put the book there.
+4. Go down the list. The picture shows where to look on the shelf that you've chosen.
+
+When you aren't searching, you can browse the books that are in, in call number order.
 
 | Key | What it does |
 |-|-|
@@ -19,24 +67,47 @@ Try `/jester` for a call number that fills several shelves.
 | Esc | Goes back. From a search it goes to the selected book, or to where you were browsing if the search is blank or has found nothing |
 | q | Quits, except while you type a search. Ctrl-C always does |
 
-## The two files
-Both are CSV in UTF-8, with a header. Columns may be in any order, and others are ignored.
+## Loading your own library
+Give the program your holdings and your shelves, in place of the sample's two files. Both are CSV in
+UTF-8, with a header. Columns may be in any order, and others are ignored. If a file has a mistake,
+the program stops and names its line.
 
-- **Holdings** has `call number`, `title`, `author` and `status`, with a row for each copy. The status
+- **The holdings** have `call number`, `title`, `author` and `status`, with a row for each copy. The status
   is `in` (or available, checked in, on shelf), `on loan` (or out, checked out, overdue) or `away`
   (or missing, lost, in transit, on hold, repair).
-- **Shelves** has `shelf`, `first` and `last`. A range takes in all that begins with its last call
-  number, so `500` to `599` has 599.75, and `FIC A` to `FIC D` has FIC DICKENS. Of the ranges that
-  cover a call number, the one that starts last gets it. So `FIC PAT` to `FIC PAT` takes Patterson
-  out of `FIC N` to `FIC P`, which keeps FIC PIC. It may also have `first author` and
-  `first title`, either or both, which are explained below.
+- **The shelves** have `shelf`, `first` and `last`, with a row for each shelf's name and its range
+  of call numbers. A range takes in all that begins with its last call number, so `500` to `599` has
+  599.75, and `FIC A` to `FIC D` has FIC DICKENS.
 
+Digits after a decimal point sort as a fraction, so 641.5945 stands before 641.6. A book that no
+range covers is listed with "(none)" for its shelf.
+
+## The fine points
+### The slips, likeliest first
+| Slip | Example |
+|-|-|
+| Read only the label | FIC PAT is put on another shelf where a FIC PAT belongs |
+| Overlooked prefix | J 641.5 is read as 641.5 |
+| Missed decimal point | 641.5945 is put after 641.86, as if 5945 were more than 86 |
+| Swapped digits | 641.5 is read as 614.5 |
+| Ignored decimals | 641.5945 is read as 641 |
+| Skipped digit, of several after the point | 641.594 is read as 641.94 |
+| Swapped letters, among the author's first three | FIC DAH is read as FIC ADH |
+| Look-alike digit: 0 and 8, 1 and 7, 3 and 8, 5 and 6, 6 and 8 | 641 is read as 541 |
+
+A book whose call number is misread keeps its own author and title, and those choose its shelf.
+
+### Ranges inside others
+Of the ranges that cover a call number, the one that starts last gets it. So `FIC PAT` to `FIC PAT`
+takes Patterson out of `FIC N` to `FIC P`, which keeps FIC PIC.
+
+### Decimal commas
 In both files, a comma is read just as a point would be, so `641,5945` is 641.5945, `641/,5` and
 `641',5` are 641.5, and `v.1,2` stands between `v.1` and `v.3`. A space still ends the number, as in
 `914, 2024`. Labels are shown as you wrote them. If commas also separate the cells, a cell that has
 one needs quotes.
 
-## One call number over several shelves
+### One call number over several shelves
 Books with the same call number stand by author, then title, then their order in the file.
 
 - Names and titles are compared word by word, ignoring case, accents and apostrophes. Other
@@ -47,8 +118,9 @@ Books with the same call number stand by author, then title, then their order in
   `Patterson, James`. **Other surnames need the comma:** write `Le Guin, Ursula K.`, or she's filed
   under Guin.
 
-`first author` and `first title` say where a shelf starts within its first call number, so several
-shelves can share one if their starts differ. The sample has these:
+The shelves file may also have `first author` and `first title`, either or both. They say where a
+shelf starts within its first call number, so several shelves can share one if their starts differ.
+The sample has these, which you can see by searching for `jester`:
 
 | shelf | first | last | first author | first title |
 |-|-|-|-|-|
@@ -64,43 +136,41 @@ You needn't own the first title. But if you give one, some book with that call n
 author, whatever its status. A bare `Patterson` with `Cross` is a mistake, since that would start
 the shelf ahead of all of James Patterson.
 
-## The slips, likeliest first
-| Slip | Example |
-|-|-|
-| Read only the label | FIC PAT is put on another shelf where a FIC PAT belongs |
-| Overlooked prefix | J 641.5 is read as 641.5 |
-| Missed decimal point | 641.5945 is put after 641.86, as if 5945 were more than 86 |
-| Swapped digits | 641.5 is read as 614.5 |
-| Ignored decimals | 641.5945 is read as 641 |
-| Skipped digit, of several after the point | 641.594 is read as 641.94 |
-| Swapped letters, among the author's first three | FIC DAH is read as FIC ADH |
-| Look-alike digit: 0 and 8, 1 and 7, 3 and 8, 5 and 6, 6 and 8 | 641 is read as 541 |
+### Which words are prefixes
+A prefix, such as J or FIC, names the collection that a book is in.
 
-A book whose call number is misread keeps its own author and title, and those choose its shelf.
+A book's surname is the first word that its author is filed under: Dahl, for `Roald Dahl`. A word of
+its label **names the author** if it's the whole surname, or its first three or more letters,
+ignoring case, accents and apostrophes. If several words do, it's the last.
 
-## Which words are prefixes
-The words before a Dewey number are prefixes. In a label with no Dewey number:
+A label's first number is a **Dewey number** if it starts the label, or if it has three digits
+before any point and doesn't follow `v` or `vol`. But a whole number that ends a label after several
+words is a volume, if the label names the author or a range's first or last call number starts with
+its first word. So `FIC ODA no.100` and Oda's `ODA no.100` are novels, but the 100 in a bare
+`ODA 100` is a Dewey number.
 
-- A book's surname is the first word that its author is filed under: Dahl, for `Roald Dahl`. A word
-  of its label **names the author** if it's the whole surname, or its first three or more letters,
-  ignoring case, accents and apostrophes. If several words do, it's the last.
-- That word isn't a prefix, and nor is any word after it.
-- For the words before it, and in a label with no such word, the shelves decide. From the left, a
-  word is a prefix if a range's first or last call number starts with it, or if both ends of a range
-  go on from it, as `J E A` and `J E Z` do from `J E`. The last of several words isn't one.
-- A label of one word that doesn't name the author, such as `E` or `DVD`, is a **prefix alone** if a
-  range's first or last call number starts with that word. It's in that prefix's collection, and has
-  no slip but reading only the label.
-- Letters are swapped in the first word that isn't a prefix.
-- A misread label is split up in the same way, with the book's own author, except that swapped
-  letters never change its prefixes.
+The first of these that applies decides a label's prefixes:
+
+1. If it has a Dewey number, the words before that are its prefixes.
+2. A label of one word that doesn't name the author, such as `E` or `DVD`, is a **prefix alone** if
+   a range's first or last call number starts with that word. It's in that prefix's collection, and
+   has no slip but reading only the label.
+3. Otherwise the shelves decide. From the left, a word is a prefix if a range's first or last call
+   number starts with it, or if both ends of a range go on from it, as `J E A` and `J E Z` do from
+   `J E`. The prefixes always stop short of the word that names the author, of a number, and of the
+   last word.
+
+Letters are swapped in the first word after the prefixes, even if a later one names the author. If a
+number comes straight after the prefixes, they're swapped in the word after that. A misread label is
+split up in the same way, with the book's own author, except that swapped letters never change its
+prefixes.
 
 **This can still guess wrong,** as for a blank author or a label of two letters. If a range starts
 at `DA R`, then Dahl's `DA` is taken for a prefix, and his list to check is wrong. Fill in the
 author, and use at least three letters of the surname. A label that's just `FIC` is taken for the
 author if the book is by Ficino, so write `FIC FIC`.
 
-## A slip that falls between two shelves
+### A slip that falls between two shelves
 If no range covers a misread call number, the shelver still puts the book down, at the end of one
 shelf or the start of the next. So the list has the shelf of the nearest other book on each side. If
 A ends at `425 KAY` and B starts at `430 ORR`, then `J 429 FOX` has these rows:

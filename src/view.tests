@@ -1,7 +1,7 @@
 // What the lists show, and how wide their columns are.
 import ./helpers { library_of, library_with_names, sample_library }
 import ./model { Holdings }
-import ./screens { down, frame_after, left, right, rows_after, selected_after }
+import ./screens { down, frame_after, left, right, rows_after, screen_after, selected_after }
 
 test "the shelves are listed in call number order, without the books on loan" {
   library = library_of(["700", "641.6", "641.58*", "641.5945"], ["600-699"])
@@ -23,6 +23,13 @@ test "going deeper lists the other shelves, each with its slip" {
     "A4 Look-alike digit read as 541.5945 HAZ",
   ]
   expect selected_after("/matilda\r\r") == "Fiction 1 Overlooked prefix read as FIC DAH"
+}
+
+const readme: Str = embed "../README.md"
+
+test "README.md has the screen that its example leads to" {
+  rows = screen_after("/hazan\r\r").lines().map(row => row.trim_end())
+  expect readme.contains("```text\n{rows.join("\n")}\n```")
 }
 
 test "it says so when no slip leads elsewhere" {
