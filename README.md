@@ -192,18 +192,38 @@ Reading only the label and a missed decimal point don't misread the call number,
 such rows.
 
 ## Limits
+Each of these can give an answer that you don't expect, and says what to do about it.
+
+### Searching and the screen
+- **In a search, a quote, a bracket or a slash has to be in the title or the author too.**
+  `"Matilda"` finds nothing, so leave those out.
+- **A pasted tab counts as a space only in a terminal that marks its pastes.** In any other, the tab
+  is dropped and the words on each side run together, so type a space between them.
+- **The end of a row to check is cut if it doesn't fit,** as at 80 columns with long shelf names.
+  Widen the terminal, or choose the row and see the place in the picture.
+
+### Writing call numbers
 - **A space always ends a number.** `641.594 5` is two numbers, so it stands before 641.5941. Write
   `641.5945`, even if the spine breaks it over two lines.
+- **Other marks end a number,** with no warning, such as the raised point in `641·57` or the accent
+  in `641.5´945`. Write a plain point, and a plain apostrophe or none.
 - **Letters that touch digits are taken for an author's mark,** such as S54, except at the start of
   a label. So `v10` stands before `v2`: write a volume as `v.10` or `v 10`. A second prefix needs a
   space before its number: write `REF q 641.5`, and not `REF q641.5`.
-- **A cell of several lines is refused if it looks like two stray quotes,** since those could hide
-  the books between them. The message is "a quote here joins this row to a later one". If the cell
-  is as you meant it, put its text on one line.
 - **The 100 in `FIC ODA no.100 c.2` is taken for a Dewey number,** so the shelves to check come from
   slips in those digits, and not in the author's name. Beside a gap, it isn't in the collection of
   the other novels. Write `FIC ODA v.100 c.2`, with `v.` for the rest of the series too, or leave
   off the `c.2`. The same goes for `ODA 100`, with no prefix.
+
+### Writing authors and other cells
+- **A co-author, dates or Jr. can move a book, and change its surname.** `Kurt Vonnegut, Jr.` is
+  filed under Kurt, and `James Patterson and Maxine Paetro` under Paetro. Write the surname first,
+  with a comma, and spell the author the same way for every book.
+- **A cell of several lines is refused if it looks like two stray quotes,** since those could hide
+  the books between them. The message is "a quote here joins this row to a later one". If the cell
+  is as you meant it, put its text on one line.
+
+### Ranges and collections
 - **A prefix that no range has can't be overlooked,** except before a Dewey number. So `NEW FIC DAH`
   isn't looked for at `FIC DAH`. Add a shelf from `NEW FIC A` to `NEW FIC Z`.
 - **A shelf from `J E` to `J E` doesn't make E a prefix,** so `J FIC DAH`, read as `J DAH`, may be
@@ -211,34 +231,28 @@ such rows.
 - **A range can take in another collection's labels.** `973 ZIN` to `FIC ADA` covers a misread
   `CLA`, and `B` to `B` covers `BLU JAW`. Give each collection on a shelf a row with its own name,
   and write `B A` to `B Z`.
-- **A short last call number hides the gaps that it takes in.** A shelf that ends at `FIC LE` gets a
-  misread `FIC LEI`, even if later shelves start at `FIC LEA` and `FIC LEM`. End it at `FIC LE Z`.
 - **A range with no prefix can't span a collection.** `HILL` to `KING` is refused for overlapping
   `J 000` to `J 999`. Give it two rows with different names: `HILL` to `I`, and `JA` to `KING`.
+
+### Shelves that are missing from the list to check
+- **A short last call number hides the gaps that it takes in.** A shelf that ends at `FIC LE` gets a
+  misread `FIC LEI`, even if later shelves start at `FIC LEA` and `FIC LEM`. End it at `FIC LE Z`.
 - **Another collection can hide a side of a gap,** as when a misread `HILL` falls between the `FIC`
   and `J` books. Write the ranges with no prefix so that they leave no gap.
 - **A shelf whose books are all out isn't listed beside a gap.** Look at any empty shelf next to one
   that's listed, or write the ranges so that they meet.
 - **A missed decimal point isn't listed if it stops at a book with no shelf.** Widen a range to take
   in each book that's shown with "(none)".
-- **A co-author, dates or Jr. can move a book, and change its surname.** `Kurt Vonnegut, Jr.` is
-  filed under Kurt, and `James Patterson and Maxine Paetro` under Paetro. Write the surname first,
-  with a comma, and spell the author the same way for every book.
-- **Other marks end a number,** with no warning, such as the raised point in `641·57` or the accent
-  in `641.5´945`. Write a plain point, and a plain apostrophe or none.
-- **In a search, a quote, a bracket or a slash has to be in the title or the author too.**
-  `"Matilda"` finds nothing, so leave those out.
-- **The end of a row to check is cut if it doesn't fit,** as at 80 columns with long shelf names.
-  Widen the terminal, or choose the row and see the place in the picture.
 
 ## What's proved
-The proofs start from call numbers, authors and titles that have been read, and end just before the
-screen is painted. They don't rule out a crash.
+The compiler proves that these rules hold for every library, and not just for the ones that were
+tried. The proofs start from call numbers, authors and titles that have been read, and end just
+before the screen is painted. They don't rule out a crash.
 
 The slips and the collections depend on which words of a label are prefixes. Only the three rules
-under "Prefixes" are proved of that, and the rest is taken on trust.
+under "Prefixes" are proved of that, and the rest is only tested.
 
-**Order and shelves**
+### Order and shelves
 - Of two call numbers that agree up to a decimal point, the one with the smaller fraction stands
   first, however long it is. The books are kept in order of call number, and then of author and
   title. Sorting them loses none, and identical copies keep their order.
@@ -250,7 +264,7 @@ under "Prefixes" are proved of that, and the rest is taken on trust.
   one that starts later.
 - After any keys, the list for browsing has every book that's in, once, in order, and no other.
 
-**Landmarks**
+### Landmarks
 - The landmarks for a place are just the other books that are in and belong on that shelf. For a
   book with no shelf, they're all the others that are in. They're in order, with none skipped, and
   none is on loan.
@@ -263,7 +277,7 @@ under "Prefixes" are proved of that, and the rest is taken on trust.
 - The spines are laid out side by side, with the sought book between its nearest landmarks and none
   skipped. A side stops early only if the next spine doesn't fit.
 
-**Prefixes**
+### Prefixes
 - In a label with no Dewey number, neither the word that names the author nor any after it is a
   prefix, or is called an overlooked one, however the ranges are written. Finding that word, and
   telling a Dewey number from a volume, are only tested.
@@ -271,7 +285,7 @@ under "Prefixes" are proved of that, and the rest is taken on trust.
   or last call number starts with it. It has no slip but reading only the label.
 - After swapped letters, a book still counts as being in its own collection.
 
-**Slips**
+### Slips
 - A book's slips are all those in the table above, and no others. Apart from reading only the label
   and a missed decimal point, each is the book's own label with one word dropped or misread in the
   way that it names. A misreading that isn't a call number, such as a huge number, is left out.
@@ -287,27 +301,30 @@ under "Prefixes" are proved of that, and the rest is taken on trust.
   the likeliest come first.
 
 ## What's only tested
+Tests try the rest of the program on examples and on generated inputs, so a mistake could remain in
+a case that they don't reach. These jobs are only tested:
+
 - Reading the files, and the line that's named for a mistake. Generated files check that good rows
   all load, that the first bad one is reported, and that stray quotes don't hide rows.
-- Splitting a label, or a misread one, into its parts. That includes reading a comma as a decimal
+- Splitting a label, or a misread one, into its words. That includes reading a comma as a decimal
   point.
-- Which word names the author, which number is a Dewey number, and which words the shelves make
-  prefixes in a label of several.
-- Which of two call numbers comes first, apart from the rule about fractions. That rule's proof
-  doesn't cover authors' marks, such as S54m, or a number that touches a second prefix, as in
+- Deciding which word names the author, which number is a Dewey number, and which words the shelves
+  make prefixes in a label of several.
+- Deciding which of two call numbers comes first, apart from the rule about fractions. That rule's
+  proof doesn't cover authors' marks, such as S54m, or a number that touches a second prefix, as in
   REF q641.5.
-- Which of two authors or titles comes first, and which count as the same.
-- That a shelf's first title is refused unless a book has its author.
-- What the end of a range takes in, and that valid ranges are accepted.
-- For a missed decimal point, which books are compared, and which of two seems smaller.
-- Which call numbers count as being in one collection, and that the earlier side of a gap is listed
-  just ahead of the later.
-- That a misread book is placed by the misread call number and its own author and title, which
-  decides both its shelf and "look here". Also that a missed decimal point leads to the shelf of the
-  book where the shelver stops.
+- Deciding which of two authors or titles comes first, and which count as the same.
+- Refusing a shelf's first title unless a book has its author.
+- Working out what the end of a range takes in, and accepting every valid range.
+- Choosing which books are compared for a missed decimal point, and which of two seems smaller.
+- Deciding which call numbers are in one collection, and listing the earlier side of a gap just
+  ahead of the later.
+- Placing a misread book by the misread call number and its own author and title, which decides both
+  its shelf and "look here".
+- Giving a missed decimal point the shelf of the book where the shelver stops.
 - Searching, including that a pasted tab counts as a space.
-- Moving about, and the screens: that each shows the right list or place, how much of a shelf's
-  name is listed, how wide a spine is, and painting it.
+- Moving about, and painting the screens. That includes showing the right list or place, how much of
+  a shelf's name is listed, and how wide a spine is.
 
 src/model.tests is a plain library that has its own order, ranges and slips. Generated libraries are
 compared with it, down to the spines that are read back from each screen. src/novels.tests checks

@@ -43,6 +43,11 @@ test "a pasted tab or line separator counts as a space" {
   expect rows_after(sample_library(), "/{pasted(text)}")[1] == "1 book found"
 }
 
+test "a tab is dropped if the terminal doesn't mark it as pasted" {
+  expect rows_after(sample_library(), "/Matilda\tRoald")[..2]
+    == ["Search: MatildaRoald", "0 books found"]
+}
+
 test "a pasted tab alone is a blank search" {
   keys = "{right}{down}/{pasted("\t")}"
   expect rows_after(sample_library(), keys) == rows_after(sample_library(), "/ ")
