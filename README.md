@@ -4,9 +4,10 @@ The catalog says that a book is in, but it isn't on its shelf. This terminal pro
 librarian to find it. It draws the book among the spines that should stand beside it, and lists the
 other shelves where one slip by a shelver would have put it.
 
-The first three sections are all that you need on your first day. [The fine points](#the-fine-points)
-give the exact rules, and [Limits](#limits) says what to do if an answer looks wrong. The last two
-sections say [what's proved](#whats-proved) and [what's only tested](#whats-only-tested).
+The first three sections are all that you need on your first day. After those,
+[the fine points](#the-fine-points) give the exact rules, and [the limits](#limits) say what to do
+if an answer looks wrong. The last two sections say [what's proved](#whats-proved) and
+[what's only tested](#whats-only-tested).
 
 ## Try it
 In this folder, build the program and start it with the sample library:
@@ -48,8 +49,8 @@ The book belongs on shelf B3, but the likeliest other place is on B4, just after
 shelver who missed the decimal point would have taken .5945 for more than .86. Press `q` to quit.
 
 ## Finding a missing book
-1. Press `/`, and type some words of the title or the author. A search finds every book and shows
-   its status, so you can see if it's on loan. Choose the book with Up and Down.
+1. Press `/`, and type some words of the title or the author. A search also finds books that aren't
+   in, and shows each one's status. Choose the book with Up and Down.
 2. Press Enter to see its shelf, and the spines that should stand on each side of it. Look there
    first. Those neighbors are its **landmarks**, and a book that's on loan or away is never one.
 3. Press Enter again for the other shelves to check, with the likeliest first. Each row names the
@@ -72,14 +73,15 @@ Give the program your holdings and your shelves, in place of the sample's two fi
 UTF-8, with a header. Columns may be in any order, and others are ignored. If a file has a mistake,
 the program stops and names its line.
 
-- **The holdings** have `call number`, `title`, `author` and `status`, with a row for each copy. The status
-  is `in` (or available, checked in, on shelf), `on loan` (or out, checked out, overdue) or `away`
-  (or missing, lost, in transit, on hold, repair).
+- **The holdings** have `call number`, `title`, `author` and `status`, with a row for each copy. The
+  status is `in` (or available, checked in, on shelf), `on loan` (or out, checked out, overdue) or
+  `away` (or missing, lost, in transit, on hold, repair).
 - **The shelves** have `shelf`, `first` and `last`, with a row for each shelf's name and its range
   of call numbers. A range takes in all that begins with its last call number, so `500` to `599` has
   599.75, and `FIC A` to `FIC D` has FIC DICKENS.
 
-Digits after a decimal point sort as a fraction, so 641.5945 stands before 641.6. A book that no
+A call number may have a Dewey number, as `J 641.5 KAT` does, or be made of words, as `FIC AUSTEN`
+is. Digits after a decimal point sort as a fraction, so 641.5945 stands before 641.6. A book that no
 range covers is listed with "(none)" for its shelf.
 
 ## The fine points
