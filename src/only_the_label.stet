@@ -86,6 +86,7 @@ pub fn other_shares(library: Library, id: BookId) -> List<Slip> {
         == (is_other_share(slip, library, id) and follows(slip) is some(last) and last < other)
     }
 
+    // They follow books that are in order, which is why their shelves are in order.
     invariant every i in 0..slips.size {
       follows(slips[i]) is some(last)
         and start <= last < other
